@@ -1,0 +1,13 @@
+# Notes
+
+## Open questions about the spec
+- **Can a key open too far?** The spec gives no upper limit, so there's none. A job that needs more ink than the press can give gets an opening that the press can't reach.
+- **Is only a pair of neighbors flagged?** The spec's reason for a flag is an arbitrary split. That also comes about between keys that aren't neighbors, and when one key acts like a blend of several, so those are flagged too.
+- **Can a measured spread be slightly negative?** Taken as no: a key can't remove ink, so a negative number in either file is refused.
+
+## Rules that must always hold
+1. No opening is ever negative.
+2. An answer is called optimal only if a separate check finds that opening a shut key, or nudging an open one either way, can't reduce the error.
+3. Keys that the data can't tell apart are flagged together, so I never trust an arbitrary split.
+4. The error shown for a strip is what the openings really leave there.
+5. A mistake in a file is refused with its place, and never turned into an answer.
