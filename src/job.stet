@@ -1,0 +1,10 @@
+// What the operator gives the program. Strips and keys are numbered from 0 in the code, and from 1
+// in what's printed.
+
+// A coverage, an entry of the spreading matrix or an opening.
+pub type Amount = F64 where 0.0 <= it <= F64.max_value()
+
+pub data Job {
+  coverage: List<Amount>,       // What each strip needs.
+  effects: List<List<Amount>>,  // For each key, what an opening of 1 delivers to each strip.
+} where every effect in effects { effect.size == coverage.size }

@@ -1,0 +1,44 @@
+// Jobs for the tests.
+import random
+import ./job { Amount, Job }
+
+// Each row has what every key delivers to one strip.
+pub fn job_of(rows: [List<Amount>], coverage: [Amount]) -> Job {
+  Job { coverage, effects: List.filled_by(rows[0].size, key => rows.map(row => row[key])) }
+}
+
+pub type Few = Int where 1 <= it <= 6
+
+// With so few values, there are often ties, equal keys, blends and keys that deliver nothing.
+pub fn small_job(seed: u32, strips: Few, keys: Few) -> Job {
+  var rng = random.new(seed)
+  effects: List<List<Amount>> = List.filled_by(keys, _ => small_amounts(edit rng, strips, 3))
+  Job { coverage: small_amounts(edit rng, strips, 10), effects }
+}
+
+fn small_amounts(edit rng: random.Rng, count: Size, limit: Int) -> List<Amount> {
+  List.filled_by(count, _ => F64(rng.below(limit)))
+}
+
+// A press whose keys each spread their ink in a bell curve, `smear` keys wide. The job leaves
+// about a third of the strips blank.
+pub fn press_job(seed: u32, strips: Size, keys: Size, smear: F64) -> Job {
+  var rng = random.new(seed)
+  effects: List<List<Amount>> = List.filled_by(keys, key => List.filled_by(strips, strip => {
+    distance = ((F64(strip) + 0.5) * F64(keys) / F64(strips) - (F64(key) + 0.5)) / smear
+    (-0.5 * distance * distance).exp()
+  }))
+
+  Job { coverage: List.filled_by(strips, _ => max(150.0 * rng.float() - 50.0, 0.0)), effects }
+}
+
+pub fn squared_error(job: Job, openings: [F64]) -> F64 {
+  var total = 0.0
+  for strip, needed in job.coverage {
+    var error: F64 = -needed
+    for key, opening in openings { error += opening * job.effects[key][strip] }
+    total += error * error
+  }
+
+  total
+}
