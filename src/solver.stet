@@ -17,7 +17,7 @@ const least_level = 1e-12
 // a cycle that rounding might cause.
 const max_rounds_per_key = 100
 
-// The best openings are too large for a floating-point number.
+// An opening, or the ink that it delivers, is too large for a float.
 pub data Overflow {}
 
 // Proposes an opening for each key. Nothing here says that they're optimal.

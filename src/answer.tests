@@ -1,0 +1,44 @@
+import ./samples { Few, job_of, press_job, small_job, squared_error }
+
+test "an answer has each strip's ink and error" {
+  answer = fit(job_of([[1.0], [1.0], [1.0], [1.0], [0.0]], [4.0, 4.0, 4.0, 4.0, 0.5]))
+  expect answer.is_optimal()
+  expect answer.strips[4] == Strip { needed: 0.5, delivered: 0.0, error: -0.5 }
+  expect answer.strips[0].delivered.is_near(4.0, 1e-12)
+}
+
+test "a small job passes the check, with the errors that its openings leave" (
+  seed: u32,
+  strips: Few,
+  keys: Few,
+) {
+  job = small_job(seed, strips, keys)
+  answer = fit(job)
+  expect answer.is_optimal()
+
+  var total = 0.0
+  for strip in answer.strips { total += strip.error * strip.error }
+  expect (total - squared_error(job, answer.openings)).abs() <= 1e-9
+}
+
+test "a press passes the check, however wide its smear" {
+  job = press_job(each(1, 2), each(8, 24, 40), 24, each(0.2, 0.7, 2.0, 6.0, 1000.0))
+  expect fit(job).is_optimal()
+}
+
+test "keys that differ by almost nothing pass the check" {
+  gap = 10.0.powi(-each(1..17))
+  job = job_of(
+    [[1.0, 1.0, 0.0], [1.0, 1.0 + gap, 0.5], [0.0, gap, 1.0]],
+    [2.0, each(2.5, 9.0), 1.0],
+  )
+  expect fit(job).is_optimal()
+}
+
+test "an opening that's too small for a float isn't called optimal" {
+  answer = fit(job_of([[1e300]], [1e-300]))
+  expect not answer.is_optimal()
+  expect answer.improvable_keys == [0]
+}
+
+expect fit(job_of([[2.0], [1.0]], [1.7e308, 1.7e308])) fails Overflow {}

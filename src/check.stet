@@ -1,0 +1,55 @@
+// The check of the dual conditions. It works from the job and the openings alone, in exact
+// arithmetic, and shares no code with the solver.
+import big { Integer }
+import ./exact { Sheet }
+
+// The openings are floats, so they can't be exactly optimal. A key passes if moving it would save
+// no more than one part in this many of the squared error that a blank sheet has.
+const tolerance_parts = 1_000_000_000_000_000_000
+
+// Returns each strip's error, which is the ink that it gets minus the ink that it needs.
+pub fn strip_errors(sheet: Sheet) -> List<Integer> {
+  var errors = List<Integer>()
+  for strip, needed in sheet.coverage {
+    var error = needed.neg()
+    for key, opening in sheet.openings { error = error.add(sheet.effects[key][strip].mul(opening)) }
+    errors.push(error)
+  }
+
+  errors
+}
+
+// Returns the keys that could be moved to reduce the error. The openings are optimal if there are
+// none.
+pub fn improvable_keys(sheet: Sheet) -> List<Size> {
+  errors = strip_errors(sheet)
+  blank_error = dot(sheet.coverage, sheet.coverage)
+  var improvable = List<Size>()
+  for key, opening in sheet.openings {
+    if not is_settled(opening, sheet.effects[key], errors, blank_error) { improvable.push(key) }
+  }
+
+  improvable
+}
+
+fn is_settled(
+  opening: Integer,
+  effect: [Integer],
+  errors: [Integer],
+  blank_error: Integer,
+) -> Bool {
+  // This is half the rate at which the squared error grows as the key opens.
+  slope = dot(effect, errors)
+  if opening.is_zero() and slope.sign() >= 0 { return true }
+
+  // The best move of this key saves slope² / (effect · effect).
+  slope.mul(slope).mul_int(tolerance_parts).compare(dot(effect, effect).mul(blank_error)) <= 0
+}
+
+fn dot(a: [Integer], b: [Integer]) -> Integer {
+  require a.size == b.size
+
+  var total = Integer.from_int(0)
+  for i in 0..a.size { total = total.add(a[i].mul(b[i])) }
+  total
+}
