@@ -1,0 +1,82 @@
+// Reads the two input files. Both are lines of numbers, with # starting a comment.
+import ./job { Amount, Job }
+
+pub type Source = spread | coverage
+
+pub type Problem =
+  | not_a_number(Text)
+  | negative(Text)
+  | uneven_row(found: Size, expected: Size)
+  | no_numbers
+  | not_a_list
+  | wrong_strip_count(found: Size, expected: Size)
+
+pub data Mistake { source: Source, line: Int? = none, problem: Problem }
+
+pub fn Mistake.message(self) -> Text {
+  place = if @line is some(line) { "line {line}: " } else { "" }
+  place + match @problem {
+    :not_a_number(word) => "\"{word}\" isn't a number, or is too large"
+    :negative(word) => "{word} is negative, and an amount of ink can't be"
+    :uneven_row(found, expected) =>
+      "has {found.with_noun("number", "numbers")}, but the first row has {expected}"
+    :no_numbers => "has no numbers"
+    :not_a_list => "the coverage has to be one row or one column. Are the two files swapped?"
+    :wrong_strip_count(found, expected) =>
+      "covers {found.with_noun("strip", "strips")}, but the spreading matrix has "
+        + expected.with_noun("row", "rows")
+  }
+}
+
+// `spread` has a row for each strip and a column for each key. `coverage` has a number for each
+// strip.
+pub fn read_job(spread: Str, coverage: Str) -> Job {
+  matrix = read_rows(spread, :spread)
+  needs = read_coverage(coverage)
+  if needs.size != matrix.size {
+    fail Mistake { source: :coverage, problem: :wrong_strip_count(needs.size, matrix.size) }
+  }
+
+  Job { coverage: needs, effects: List.filled_by(matrix[0].size, key => column(matrix, key)) }
+}
+
+fn read_coverage(text: Str) -> List<Amount> {
+  rows = read_rows(text, :coverage)
+  if rows.size == 1 { return rows[0] }
+  if rows[0].size > 1 { fail Mistake { source: :coverage, problem: :not_a_list } }
+  column(rows, 0)
+}
+
+fn column(rows: [List<Amount>], at: Size) -> List<Amount> { rows.map(row => row[at]) }
+
+// Returns one or more rows, all of the same size.
+fn read_rows(text: Str, source: Source) -> List<List<Amount>> {
+  var rows = List<List<Amount>>()
+  for index, line in text.trim_prefix("\u{feff}").lines() {
+    content = line.cut('#').0
+    if content.is_blank() { continue }
+
+    row = read_row(content) catch problem { fail Mistake { source, line: index + 1, problem } }
+    if rows.first() is some(first) and row.size != first.size {
+      fail Mistake { source, line: index + 1, problem: :uneven_row(row.size, first.size) }
+    }
+
+    rows.push(row)
+  }
+
+  if rows.is_empty() { fail Mistake { source, problem: :no_numbers } }
+  rows
+}
+
+// A row is split at commas or at spaces and never at both, so that decimal commas, as in "0,5 0,3",
+// are refused and not read as four numbers.
+fn read_row(content: Str) -> List<Amount> {
+  words = if content.has(',') { content.split(',').list() } else { content.words().list() }
+  words.map(word => read_amount(word.trim()))
+}
+
+fn read_amount(word: Str) -> Amount {
+  number = word.to_float() else fail Problem.not_a_number(word)
+  if number < 0.0 { fail Problem.negative(word) }
+  number.abs()  // This turns -0 into 0.
+}

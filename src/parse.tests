@@ -1,0 +1,47 @@
+import ./samples { Few, job_of, small_job }
+
+fn refusal(spread: Str, coverage: Str) -> Text {
+  _ = read_job(spread, coverage) catch e { return "{e.source.name}: {e.message()}" }
+  "accepted"
+}
+
+test "rows are strips and columns are keys" {
+  expect read_job("1 2 3\n4 5 6\n", each("7 8", "7\n8\n", "7,8"))
+    == Job { coverage: [7.0, 8.0], effects: [[1.0, 4.0], [2.0, 5.0], [3.0, 6.0]] }
+}
+
+test "comments, blank lines, tabs and a spreadsheet's export are read" {
+  expect read_job("\u{feff}# a, b\r\n.5, 1e-1\r\n \r\n0\t2 # edge\r\n", "1 2")
+    == job_of([[0.5, 0.1], [0.0, 2.0]], [1.0, 2.0])
+}
+
+expect read_job("1", "-0").coverage[0].bits() == 0
+
+test "only finite numbers are read" {
+  word = each("x", "nan", "inf", "1e999", "40%")
+  expect refusal("# press\n1 {word}", "1")
+    == "spread: line 2: \"{word}\" isn't a number, or is too large"
+}
+
+test "each mistake is named, with its place" {
+  expect refusal("1,,2", "1") == "spread: line 1: \"\" isn't a number, or is too large"
+  expect refusal("0,5 0,3", "1") == "spread: line 1: \"5 0\" isn't a number, or is too large"
+  expect refusal("1", "\n-2") == "coverage: line 2: -2 is negative, and an amount of ink can't be"
+  expect refusal("1 2\n3", "1 2") == "spread: line 2: has 1 number, but the first row has 2"
+  expect refusal("# nothing", "1") == "spread: has no numbers"
+  expect refusal("1", "") == "coverage: has no numbers"
+  expect refusal("1 2", "1 2") == "coverage: covers 2 strips, but the spreading matrix has 1 row"
+  expect refusal("1 2", "1 2\n3 4")
+    == "coverage: the coverage has to be one row or one column. Are the two files swapped?"
+}
+
+test "a job that's written out reads back" (seed: u32, strips: Few, keys: Few, has_commas: Bool) {
+  job = small_job(seed, strips, keys)
+  separator = if has_commas { "," } else { " " }
+  rows = List.filled_by(strips, strip => job.effects.map(each => "{each[strip]}").join(separator))
+  expect read_job(rows.join("\n"), job.coverage.map(needed => "{needed}").join("\n")) == job
+}
+
+test "any text is read or refused, with no panic" (spread: Text, coverage: Text) {
+  _ = refusal(spread, coverage)
+}
