@@ -1,0 +1,94 @@
+// Lays an answer out for the operator.
+import printf
+import unicode
+import ./answer { Answer }
+import ./job { Job }
+
+// `full` prints the very numbers that were checked.
+pub type Precision = rounded | full
+
+const significant_digits = 6
+
+pub fn render(job: Job, answer: Answer, precision: Precision) -> Text {
+  [key_table(job, answer, precision), strip_table(answer, precision), verdict(answer)].join("\n")
+}
+
+fn verdict(answer: Answer) -> Text {
+  if answer.is_optimal() {
+    "Optimal: opening a shut key, or nudging an open one either way, can't reduce the error.\n"
+  } else {
+    "NOT OPTIMAL: the check found that moving {key_names(answer.improvable_keys)} would reduce the error.\n"
+  }
+}
+
+fn key_table(job: Job, answer: Answer, precision: Precision) -> Text {
+  var rows: List<List<Text>> = [["Key", "Opening"]]
+  for key, opening in answer.openings {
+    var notes = List<Text>()
+    if opening == 0.0 { notes.push("shut") }
+    if job.effects[key].all(amount => amount == 0.0) { notes.push("delivers no ink") }
+    rows.push(["{key + 1}", opening_text(opening, precision), notes.join(", ")])
+  }
+
+  unicode.format_table(rows, [:right, :right])
+}
+
+// Each opening keeps its own significant digits, since a strong key's small opening still matters.
+fn opening_text(opening: F64, precision: Precision) -> Text {
+  if opening == 0.0 { "0" } else { number_text(opening, opening, precision) }
+}
+
+fn strip_table(answer: Answer, precision: Precision) -> Text {
+  var largest = 0.0
+  for strip in answer.strips { largest = max(largest, strip.needed) }
+
+  var rows: List<List<Text>> = [["Strip", "Needed", "Delivered", "Error"]]
+  for at, strip in answer.strips {
+    error = number_text(strip.error, largest, precision)
+    is_excess = strip.error > 0.0 and error != number_text(0.0, largest, precision)
+    rows.push([
+      "{at + 1}",
+      number_text(strip.needed, largest, precision),
+      number_text(strip.delivered, largest, precision),
+      if is_excess { "+{error}" } else { error },
+    ])
+  }
+
+  unicode.format_table(rows, [:right, :right, :right, :right])
+}
+
+// Rounds to the decimal places that show `significant_digits` of `scale`, unless that's so large or
+// small that it needs an exponent.
+fn number_text(number: F64, scale: F64, precision: Precision) -> Text {
+  if precision is :full or scale == 0.0 { return "{number}" }
+
+  magnitude = scale.log10().floor().to_int() else panic("a scale is positive and finite")
+  if not (-5 < magnitude < significant_digits) {
+    return printf.format_double(number, 'e', significant_digits - 1)
+  }
+
+  places = significant_digits - 1 - magnitude
+  digits = number.abs().to_fixed(places)
+  if number < 0.0 and digits != 0.0.to_fixed(places) { "-{digits}" } else { digits }
+}
+
+// Returns text such as "keys 1, 2 and 5".
+fn key_names(keys: [Size]) -> Text {
+  require keys.size > 0
+
+  names = keys.map(key => "{key + 1}")
+  last = names[names.size - 1]
+  if names.size == 1 {
+    "key {last}"
+  } else {
+    "keys {names[..names.size - 1].join(", ")} and {last}"
+  }
+}
+
+expect number_text(-1e-14, 80.0, :rounded) == "0.0000"
+expect number_text(-1e-14, 80.0, :full) == "-1e-14"
+expect number_text(-0.25, 100.0, :rounded) == "-0.250"
+expect opening_text(0.00012345678, :rounded) == "0.000123457"
+expect opening_text(2e-9, :rounded) == "2.00000e-09"
+expect opening_text(123456789.0, :rounded) == "1.23457e+08"
+expect key_names([0, 1, 4]) == "keys 1, 2 and 5"
