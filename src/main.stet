@@ -4,6 +4,7 @@
 import cli
 import io
 import system
+import ./alike
 import ./answer
 import ./job { Job }
 import ./parse
@@ -13,10 +14,14 @@ import ./report
 data Options {
   spread: cli.File,          // a row for each strip, with what each key delivers to it
   coverage: cli.FileOrDash,  // the coverage that each strip needs, or - for standard input
-  full: Bool,                // print every digit
+  // flag keys whose patterns differ by this much or less
+  alike: alike.Percent = alike.default_percent,
+  full: Bool,  // print every digit
 }
 
-Options is cli.Cli { spread as "SPREAD", coverage as "COVERAGE" }
+Options is cli.Cli {
+  spread as "SPREAD", coverage as "COVERAGE", alike as "--alike PERCENT"
+}
 
 table Exit    | code: u8 {
   optimal     | 0
@@ -59,7 +64,8 @@ fn run(options: Options) -> Exit {
     }
   }
 
-  text = report.render(job, fitted, if options.full { :full } else { :rounded })
+  alike_groups = alike.find_groups(job, options.alike)
+  text = report.render(job, fitted, alike_groups, if options.full { :full } else { :rounded })
   io.with_stdout(add => add(text)) catch e {
     fail Failure { exit: :output_lost, message: "the output is incomplete: {e.text()}" }
   }

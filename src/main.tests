@@ -25,6 +25,31 @@ test "prints the openings, each strip's error and the verdict" with scenarios {
   })
 }
 
+test "alike keys are flagged together, even the one that ends up shut" with scenarios {
+  expected = """
+    Key  Opening
+      1  10.0000
+      2  20.0000  alike group 1
+      3        0  shut, alike group 1
+
+    Strip   Needed  Delivered   Error
+        1  10.0000    10.0000  0.0000
+        2  20.0000    20.0000  0.0000
+        3   0.0000     0.0000  0.0000
+
+    Optimal: opening a shut key, or nudging an open one either way, can't reduce the error.
+    Alike group 1: the data can't tell keys 2 and 3 apart. Don't trust the split between them.
+
+    """
+  with_files("1 0 0\n0 1 1\n0 0 0.01\n", "10 20 0", () => {
+    expect run_command("press job") == CommandResult { stdout: expected }
+    expect not run_command("press job --alike 0.5").stdout.contains("group")
+    for percent in ["0", "-1", "101", "nan"] {
+      expect run_command("press job --alike {percent}").exit_code == 2
+    }
+  })
+}
+
 test "--full prints the numbers that were checked" with scenarios {
   with_files("3", "1", () => {
     output = run_command("press job --full").stdout

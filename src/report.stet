@@ -9,9 +9,18 @@ pub type Precision = rounded | full
 
 const significant_digits = 6
 
-pub fn render(job: Job, answer: Answer, precision: Precision) -> Text {
-  [key_table(job, answer, precision), strip_table(answer, precision), verdict(answer)].join("\n")
+pub fn render(job: Job, answer: Answer, alike_groups: [List<Size>], precision: Precision) -> Text {
+  keys = key_table(job, answer, alike_groups, precision)
+  var text = "{keys}\n{strip_table(answer, precision)}\n{verdict(answer)}"
+  for at, group in alike_groups {
+    text.add("{group_name(at)}: the data can't tell {key_names(group)} apart. ")
+    text.add("Don't trust the split between them.\n")
+  }
+
+  text
 }
+
+fn group_name(at: Size) -> Text { "Alike group {at + 1}" }
 
 fn verdict(answer: Answer) -> Text {
   if answer.is_optimal() {
@@ -21,12 +30,16 @@ fn verdict(answer: Answer) -> Text {
   }
 }
 
-fn key_table(job: Job, answer: Answer, precision: Precision) -> Text {
+fn key_table(job: Job, answer: Answer, alike_groups: [List<Size>], precision: Precision) -> Text {
   var rows: List<List<Text>> = [["Key", "Opening"]]
   for key, opening in answer.openings {
     var notes = List<Text>()
     if opening == 0.0 { notes.push("shut") }
     if job.effects[key].all(amount => amount == 0.0) { notes.push("delivers no ink") }
+    if alike_groups.find_where(group => group.has(key)) is some(at) {
+      notes.push(group_name(at).lower_ascii())
+    }
+
     rows.push(["{key + 1}", opening_text(opening, precision), notes.join(", ")])
   }
 

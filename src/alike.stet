@@ -1,0 +1,37 @@
+// Finds the keys that the spreading matrix can't tell apart.
+//
+// A key's pattern is its effect scaled to a length of 1. Strength is left out because an opening
+// can make up for it: a key that does just what its neighbor does, at half the rate, is still
+// alike.
+import math
+import ./groups { Groups }
+import ./job { Job }
+import ./linear
+
+// How far apart two patterns can be and still count as alike. Much below the least value, rounding
+// would decide the flags.
+pub type Percent = F64 where 0.000001 <= it <= 100.0, "has to be from 0.000001 to 100"
+
+pub const default_percent = 2.0
+
+// Returns each group of keys whose split can't be trusted.
+pub fn find_groups(job: Job, percent: Percent) -> List<List<Size>> {
+  working = linear.working_keys(job)
+  patterns = working.map(each => each.effect.direction)
+  group_patterns(patterns, percent / 100.0).map(group => group.map(at => working[at].key))
+}
+
+fn group_patterns(patterns: [List<F64>], tolerance: F64) -> List<List<Size>> {
+  var groups = Groups.new(patterns.size)
+  for b in 0..patterns.size {
+    for a in 0..b {
+      if are_alike(patterns[a], patterns[b], tolerance) { groups.join(a, b) }
+    }
+  }
+
+  groups.with_several_keys()
+}
+
+fn are_alike(a: [F64], b: [F64], tolerance: F64) -> Bool {
+  math.sum_of_pairs(a, b, (x, y) => (x - y) * (x - y)).sqrt() <= tolerance
+}
