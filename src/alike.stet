@@ -4,6 +4,7 @@
 // can make up for it: a key that does just what its neighbor does, at half the rate, is still
 // alike.
 import math
+import ./blends
 import ./groups { Groups }
 import ./job { Job }
 import ./linear
@@ -23,6 +24,7 @@ pub fn find_groups(job: Job, percent: Percent) -> List<List<Size>> {
 
 fn group_patterns(patterns: [List<F64>], tolerance: F64) -> List<List<Size>> {
   var groups = Groups.new(patterns.size)
+  for (key, partner) in blends.links(patterns, tolerance) { groups.join(key, partner) }
   for b in 0..patterns.size {
     for a in 0..b {
       if are_alike(patterns[a], patterns[b], tolerance) { groups.join(a, b) }

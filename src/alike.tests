@@ -1,5 +1,7 @@
+import random
 import ./job { Amount }
-import ./samples { press_job }
+import ./plain
+import ./samples { Few, press_job, small_job, squared_error }
 
 // Takes each key's effect, where the files have each strip's.
 fn groups_of(effects: [List<Amount>], percent: Percent = default_percent) -> List<List<Size>> {
@@ -31,4 +33,74 @@ test "a run of alike keys is one group, and separate pairs are separate groups" 
 test "keys that deliver nothing are in no group, and don't hide one" {
   expect groups_of([[0.0], [1.0], [0.0], [2.0]]) == [[1, 3]]
   expect groups_of([[0.0], [0.0]]) == []
+}
+
+test "a key that acts like a blend of its neighbors is flagged with them" {
+  share = each(0.5, 0.1, 0.01)
+  blend: List<Amount> = [share, 1.0, 1.0 - share, each(0.0, 0.0001)]
+  expect groups_of([[1.0, 1.0, 0.0, 0.0], blend, [0.0, 1.0, 1.0, 0.0], [0.0, 0.0, 1.0, 5.0]])
+    == [[0, 1, 2]]
+}
+
+test "pairs that also blend into each other are one group" {
+  expect groups_of([[1.0, 0.0], [1.0, 0.0], [1.0, 1.0], [1.0, 1.0], [0.0, 1.0], [0.0, 1.0]])
+    == [[0, 1, 2, 3, 4, 5]]
+}
+
+test "a trade that runs across the whole press is one group" {
+  // Each strip lies between two keys, so the odd keys can take over from the even ones.
+  effects: List<List<Amount>> = List.filled_by(100, key => {
+    List.filled_by(99, strip => if strip == key or strip + 1 == key { 1.0 } else { 0.0 })
+  })
+
+  expect groups_of(effects).map(group => group.size) == [100]
+}
+
+test "noise in the measurements doesn't merge distant pairs, or flag other keys" {
+  var rng = random.new(each(0..20))
+  var effects = copy press_job(1, 24, 24, 0.6).effects
+  effects[3] = effects[2]
+  effects[20] = effects[19]
+  noisy: List<List<Amount>> = effects.map(effect => effect.map(x => x + 0.002 * rng.float()))
+  expect groups_of(noisy) == [[2, 3], [19, 20]]
+}
+
+test "a key on which two best answers disagree is flagged" (seed: u32, strips: Few, keys: Few) {
+  job = small_job(seed, strips, keys)
+  groups = find_groups(job, default_percent)
+  answers = plain.best_answers(job)
+  for answer in answers {
+    for key in 0..keys {
+      if (answer[key] - answers[0][key]).abs() > 1e-4 { expect groups.any(group => group.has(key)) }
+    }
+  }
+}
+
+// Returns how much of a key's effect the other keys can't imitate, as a share of that effect.
+fn unmatched_share(job: Job, key: Size) -> F64 {
+  imitation = Job { ..job, coverage: job.effects[key] }
+  var others = List<Size>(), moves = List.filled(job.effects.size, 0.0)
+  whole = squared_error(imitation, moves)
+  for other in 0..job.effects.size {
+    if other != key and plain.plain_fit(imitation, others + [other]) is some(fit) {
+      others.push(other)
+      moves = fit
+    }
+  }
+
+  (squared_error(imitation, moves) / whole).sqrt()
+}
+
+test "each key that the others can imitate is flagged, and each group has such a key" (
+  seed: u32,
+  strips: Few,
+  keys: Few,
+) {
+  job = small_job(seed, strips, keys)
+  groups = find_groups(job, 10.0)
+  for key in 0..keys {
+    if unmatched_share(job, key) < 0.099 { expect groups.any(group => group.has(key)) }
+  }
+
+  for group in groups { expect group.any(key => unmatched_share(job, key) <= 0.1) }
 }

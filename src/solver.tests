@@ -1,3 +1,4 @@
+import ./plain
 import ./samples { Few, job_of, small_job, squared_error }
 
 fn rounded(job: Job) -> List<F64> { solve(job).map(opening => opening.round_to(9)) }
@@ -31,50 +32,8 @@ test "the units don't matter" {
 
 expect solve(job_of([[1e-300]], [1e300])) fails Overflow {}
 
-// Solves the normal equations for these keys by Gauss-Jordan elimination, with the others shut.
-// Returns none if there's no single answer.
-fn plain_fit(job: Job, keys: [Size]) -> List<F64>? {
-  var rows = keys.map(key => {
-    keys.map(other => plain_dot(job.effects[key], job.effects[other]))
-      + [plain_dot(job.effects[key], job.coverage)]
-  })
-
-  for at in 0..keys.size {
-    if rows[at][at] < 1e-9 { return none }
-    pivot = rows[at].map(x => x / rows[at][at])
-    rows = rows.map(row => List.filled_by(row.size, i => row[i] - row[at] * pivot[i]))
-    rows[at] = pivot
-  }
-
-  var openings = List.filled(job.effects.size, 0.0)
-  for at, key in keys { openings[key] = rows[at][keys.size] }
-  openings
-}
-
-fn plain_dot(a: [Amount], b: [Amount]) -> F64 {
-  var total = 0.0
-  for i, x in a { total += x * b[i] }
-  total
-}
-
-// Tries every choice of open keys.
-fn least_error(job: Job) -> F64 {
-  var least = F64.infinity()
-  for choice in 0..1 << job.effects.size {
-    var keys = List<Size>()
-    for key in 0..job.effects.size {
-      if ((choice >> key) & 1) == 1 { keys.push(key) }
-    }
-
-    if plain_fit(job, keys) is some(openings) and openings.all(opening => opening >= 0.0) {
-      least = min(least, squared_error(job, openings))
-    }
-  }
-
-  least
-}
-
 test "no choice of open keys does better" (seed: u32, strips: Few, keys: Few) {
   job = small_job(seed, strips, keys)
-  expect (squared_error(job, solve(job)) - least_error(job)).abs() <= 1e-9
+  least_error = squared_error(job, plain.best_answers(job)[0])
+  expect (squared_error(job, solve(job)) - least_error).abs() <= 1e-9
 }

@@ -1,0 +1,69 @@
+// Finds the keys that a blend of other keys can stand in for. No two of them need be alike: if a
+// key acts like the average of its two neighbors, the split among the three is still arbitrary.
+//
+// A trade opens one key by 1, and moves the others to cancel as much of its ink as they can. Its
+// cost is the root of (what's left on the sheet)² + (damping × the length of all the moves)².
+import math
+import ./linear
+
+// A key is only flagged for a trade in which its own move is at least this share of all the moves.
+// Otherwise the tiny difference between two alike keys, magnified, could stand in for any key.
+const least_share = 0.001
+
+// A key is grouped with those that move at least this share as far as its main partner does.
+const partner_share = 0.25
+
+// Returns pairs of a key and one of the keys that stand in for it. Each pattern has a length of 1.
+pub fn links(patterns: [List<F64>], tolerance: F64) -> List<(Size, Size)> {
+  free = best_trades(patterns, damping: tolerance * least_share)
+
+  // Heavier damping chooses the partners. A free trade also uses distant keys to cancel the noise
+  // in the measurements, which would merge groups that have nothing to do with each other.
+  damped = best_trades(patterns, damping: tolerance)
+
+  var found = List<(Size, Size)>()
+  for key in 0..patterns.size {
+    is_cost_within_tolerance = free[key][key] >= least_share * least_share
+    if not is_cost_within_tolerance { continue }
+    for partner in partners(key, damped[key]) { found.push((key, partner)) }
+  }
+
+  found
+}
+
+fn partners(key: Size, trade: [F64]) -> List<Size> {
+  keys: List<Size> = List.filled_by(trade.size, each => each)
+  others = keys.filter(other => other != key)
+  farthest = others.map(other => trade[other].abs()).max() else return []
+  others.filter(other => trade[other].abs() >= partner_share * farthest)
+}
+
+// Row k has each key's move in key k's cheapest trade, times (damping / its cost)².
+//
+// That's the matrix d²(PᵀP + d²I)⁻¹, for patterns P and damping d. Forming PᵀP would round a small
+// d² away. So this orthonormalizes the columns of P stacked on dI, by modified Gram-Schmidt, and
+// returns BBᵀ, where B is the lower block of the result.
+fn best_trades(patterns: [List<F64>], damping: F64) -> List<List<F64>> {
+  var basis = List<List<F64>>()
+  var trades = List.filled(patterns.size, List.filled(patterns.size, 0.0))
+  for key, pattern in patterns {
+    // Each column is cut off after its own row of dI, since the rest of it is 0.
+    var column = pattern + List.filled(key, 0.0) + [damping]
+    for earlier in basis {
+      overlap = math.dot(column[..earlier.size], earlier)
+      linear.subtract_multiple(edit column[..earlier.size], overlap, earlier)
+    }
+
+    length = linear.length(column)
+    for edit x in column { x /= length }
+
+    moves = column[pattern.size..]
+    for row, move in moves {
+      linear.subtract_multiple(edit trades[row][..moves.size], -move, moves)
+    }
+
+    basis.push(column)
+  }
+
+  trades
+}
