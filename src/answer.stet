@@ -2,6 +2,7 @@
 import ./check
 import ./exact
 import ./job { Amount, Job }
+import ./optimality
 import ./solver { Overflow }
 
 pub data Strip { needed: Amount, delivered: F64, error: F64 }
@@ -16,6 +17,12 @@ pub type Answer {
 pub fn Answer.is_optimal(self) -> Bool { @improvable_keys.is_empty() }
 
 pub fn fit(job: Job) -> Answer {
+  claim if succeeds { result.openings.size == job.effects.size }
+
+  claim if succeeds and result.is_optimal() {
+    optimality.is_optimal(exact.sheet_of(job, result.openings))
+  }
+
   openings = solver.solve(job)
   sheet = exact.sheet_of(job, openings)
 

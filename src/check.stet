@@ -2,6 +2,7 @@
 // arithmetic, and shares no code with the solver.
 import big { Integer }
 import ./exact { Sheet }
+import ./optimality { error_at, errors_of, ink_from, is_optimal, meets_dual_condition, values }
 
 // The openings are floats, so they can't be exactly optimal. A key passes if moving it would save
 // no more than one part in this many of the squared error that a blank sheet has.
@@ -9,10 +10,20 @@ const tolerance_parts = 1_000_000_000_000_000_000
 
 // Returns each strip's error, which is the ink that it gets minus the ink that it needs.
 pub fn strip_errors(sheet: Sheet) -> List<Integer> {
+  claim values(result) == errors_of(sheet)
+
   var errors = List<Integer>()
   for strip, needed in sheet.coverage {
+    invariant errors.size == strip
+    invariant every done in 0..strip { errors[done].value() == error_at(sheet, done) }
+
     var error = needed.neg()
-    for key, opening in sheet.openings { error = error.add(sheet.effects[key][strip].mul(opening)) }
+    for key, opening in sheet.openings {
+      invariant error.value() == ink_from(sheet, strip, key) - needed.value()
+
+      error = error.add(sheet.effects[key][strip].mul(opening))
+    }
+
     errors.push(error)
   }
 
@@ -22,13 +33,25 @@ pub fn strip_errors(sheet: Sheet) -> List<Integer> {
 // Returns the keys that could be moved to reduce the error. The openings are optimal if there are
 // none.
 pub fn improvable_keys(sheet: Sheet) -> List<Size> {
+  claim every key in 0..sheet.openings.size {
+    result.has(key) == not meets_dual_condition(sheet, key)
+  }
+
+  claim if result.is_empty() { is_optimal(sheet) }
+
   errors = strip_errors(sheet)
   blank_error = dot(sheet.coverage, sheet.coverage)
   var improvable = List<Size>()
   for key, opening in sheet.openings {
+    invariant every done in improvable { done < key }
+    invariant every done in 0..key {
+      improvable.has(done) == not meets_dual_condition(sheet, done)
+    }
+
     if not is_settled(opening, sheet.effects[key], errors, blank_error) { improvable.push(key) }
   }
 
+  proof if improvable.is_empty() { optimality.dual_conditions_suffice(sheet) }
   improvable
 }
 
@@ -48,8 +71,14 @@ fn is_settled(
 
 fn dot(a: [Integer], b: [Integer]) -> Integer {
   require a.size == b.size
+  claim result.value() == optimality.dot(values(a), values(b), a.size)
 
   var total = Integer.from_int(0)
-  for i in 0..a.size { total = total.add(a[i].mul(b[i])) }
+  for i in 0..a.size {
+    invariant total.value() == optimality.dot(values(a), values(b), i)
+
+    total = total.add(a[i].mul(b[i]))
+  }
+
   total
 }

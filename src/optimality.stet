@@ -1,0 +1,172 @@
+// What "optimal" means, and the algebra that ties it to the dual conditions. None of this is built.
+import big { Integer }
+import ./exact { Sheet }
+
+// The ink that a strip gets, minus the ink that it needs.
+pub spec fn error_at(sheet: Sheet, strip: Int) -> Int {
+  require 0 <= strip < sheet.coverage.size
+
+  ink_from(sheet, strip, sheet.openings.size) - sheet.coverage[strip].value()
+}
+
+// The ink that a strip gets from the first `keys` keys.
+pub spec fn ink_from(sheet: Sheet, strip: Int, keys: Int) -> Int {
+  require 0 <= strip < sheet.coverage.size, 0 <= keys <= sheet.openings.size
+
+  if keys == 0 { return 0 }
+  ink_from(sheet, strip, keys - 1)
+    + sheet.effects[keys - 1][strip].value() * sheet.openings[keys - 1].value()
+}
+
+pub spec fn errors_of(sheet: Sheet) -> [Int] {
+  range_list(0, sheet.coverage.size).map(strip => error_at(sheet, strip))
+}
+
+pub spec fn values(numbers: [Integer]) -> [Int] { numbers.map(number => number.value()) }
+
+// The dot product of the first `count` items.
+pub spec fn dot(a: [Int], b: [Int], count: Int) -> Int {
+  require 0 <= count <= a.size, count <= b.size
+
+  if count == 0 { 0 } else { dot(a, b, count - 1) + a[count - 1] * b[count - 1] }
+}
+
+// The squared error of the first `count` strips after a key moves by `move / parts`, times parts².
+pub spec fn error_after(errors: [Int], effect: [Int], move: Int, parts: Int, count: Int) -> Int {
+  require 0 <= count <= errors.size, count <= effect.size
+
+  if count == 0 { return 0 }
+  error = parts * errors[count - 1] + move * effect[count - 1]
+  error_after(errors, effect, move, parts, count - 1) + error * error
+}
+
+// The key's slope is within the tolerance of 0, or else the key is shut and its slope points up.
+pub spec fn meets_dual_condition(sheet: Sheet, key: Int) -> Bool {
+  require 0 <= key < sheet.openings.size
+
+  (effect, needs, strips) =
+    (values(sheet.effects[key]), values(sheet.coverage), sheet.coverage.size)
+  slope = dot(effect, errors_of(sheet), strips)
+  (sheet.openings[key].value() == 0 and slope >= 0)
+    or 1_000_000_000_000_000_000 * (slope * slope)
+      <= dot(effect, effect, strips) * dot(needs, needs, strips)
+}
+
+// Whether moving the key by `move / parts` leaves it at 0 or more, and saves more than 10^-18 of
+// the squared error that a blank sheet has.
+pub spec fn move_helps(sheet: Sheet, key: Int, move: Int, parts: Int) -> Bool {
+  require 0 <= key < sheet.openings.size
+
+  (effect, needs, strips) =
+    (values(sheet.effects[key]), values(sheet.coverage), sheet.coverage.size)
+  errors = errors_of(sheet)
+  saving =
+    error_after(errors, effect, 0, parts, strips) - error_after(errors, effect, move, parts, strips)
+  parts > 0
+    and parts * sheet.openings[key].value() + move >= 0
+    and 1_000_000_000_000_000_000 * saving > parts * parts * dot(needs, needs, strips)
+}
+
+// No move of any one key, by any fraction and in either direction, helps. The fraction is made of
+// Integers because an `every` over Int would only cover 64 bits.
+pub spec fn is_optimal(sheet: Sheet) -> Bool {
+  every key in 0..sheet.openings.size {
+    every move: Integer {
+      every parts: Integer { not move_helps(sheet, key, move.value(), parts.value()) }
+    }
+  }
+}
+
+pub proof fn dual_conditions_suffice(sheet: Sheet) {
+  require every key in 0..sheet.openings.size { meets_dual_condition(sheet, key) }
+  claim is_optimal(sheet)
+
+  prove every key in 0..sheet.openings.size {
+    every move: Integer {
+      every parts: Integer { not move_helps(sheet, key, move.value(), parts.value()) }
+    }
+  } by {
+    no_move_helps(sheet, key, move.value(), parts.value())
+  }
+}
+
+proof fn no_move_helps(sheet: Sheet, key: Int, move: Int, parts: Int) {
+  require 0 <= key < sheet.openings.size, meets_dual_condition(sheet, key)
+  claim not move_helps(sheet, key, move, parts)
+
+  (effect, needs, strips) =
+    (values(sheet.effects[key]), values(sheet.coverage), sheet.coverage.size)
+  errors = errors_of(sheet)
+  error_is_a_parabola(errors, effect, move, parts, strips)
+  squares_are_nonnegative(needs, errors, strips)
+  squares_are_nonnegative(effect, errors, strips)
+  saving_is_small(
+    dot(effect, errors, strips),
+    dot(effect, effect, strips),
+    dot(needs, needs, strips),
+    sheet.openings[key].value(),
+    move,
+    parts,
+  )
+}
+
+proof fn error_is_a_parabola(errors: [Int], effect: [Int], move: Int, parts: Int, count: Int) {
+  require 0 <= count <= errors.size, count <= effect.size
+  claim error_after(errors, effect, move, parts, count)
+      - error_after(errors, effect, 0, parts, count)
+    == 2 * move * parts * dot(effect, errors, count) + move * move * dot(effect, effect, count)
+
+  if count > 0 { error_is_a_parabola(errors, effect, move, parts, count - 1) }
+}
+
+proof fn squares_are_nonnegative(a: [Int], b: [Int], count: Int) {
+  require 0 <= count <= a.size, count <= b.size
+  claim dot(a, a, count) >= 0
+  claim if dot(a, a, count) == 0 { dot(a, b, count) == 0 }
+
+  if count > 0 { squares_are_nonnegative(a, b, count - 1) }
+}
+
+proof fn saving_is_small(
+  slope: Int,
+  curvature: Int,
+  blank: Int,
+  opening: Int,
+  move: Int,
+  parts: Int,
+) {
+  require curvature >= 0, blank >= 0, curvature > 0 or slope == 0
+  require (opening == 0 and slope >= 0)
+    or 1_000_000_000_000_000_000 * (slope * slope) <= curvature * blank
+  claim if parts > 0 and parts * opening + move >= 0 {
+    -1_000_000_000_000_000_000 * (2 * move * parts * slope + move * move * curvature)
+      <= parts * parts * blank
+  }
+
+  // Completing the square shows that no move saves more than slope² / curvature.
+  saving = -(2 * move * parts * slope + move * move * curvature)
+  rest = move * curvature + parts * slope
+  prove rest * rest >= 0
+  prove curvature * saving == parts * parts * (slope * slope) - rest * rest
+  if opening == 0 and slope >= 0 {
+    prove if move >= 0 and parts > 0 { move * parts * slope >= 0 }
+    prove move * move * curvature >= 0
+    prove parts * parts * blank >= 0
+  } else if curvature > 0 {
+    product_keeps_order(
+      parts * parts,
+      1_000_000_000_000_000_000 * (slope * slope),
+      curvature * blank,
+    )
+    prove curvature * (1_000_000_000_000_000_000 * saving) <= curvature * (parts * parts * blank)
+    product_keeps_order(curvature, 1_000_000_000_000_000_000 * saving, parts * parts * blank)
+  } else {
+    prove saving == 0
+    prove parts * parts * blank >= 0
+  }
+}
+
+proof fn product_keeps_order(factor: Int, a: Int, b: Int) {
+  claim if factor >= 0 and a <= b { factor * a <= factor * b }
+  claim if factor > 0 and factor * a <= factor * b { a <= b }
+}
