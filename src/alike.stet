@@ -5,7 +5,7 @@
 // alike.
 import math
 import ./blends
-import ./groups { Groups }
+import ./groups { Groups, are_together }
 import ./job { Job }
 import ./linear
 
@@ -23,15 +23,47 @@ pub fn find_groups(job: Job, percent: Percent) -> List<List<Size>> {
 }
 
 fn group_patterns(patterns: [List<F64>], tolerance: F64) -> List<List<Size>> {
+  require every pattern in patterns { pattern.size == patterns[0].size }
+  claim every b in 0..patterns.size {
+    every a in 0..b {
+      if are_alike(patterns[a], patterns[b], tolerance) { are_together(result, a, b) }
+    }
+  }
+
   var groups = Groups.new(patterns.size)
   for (key, partner) in blends.links(patterns, tolerance) { groups.join(key, partner) }
   for b in 0..patterns.size {
+    invariant groups.labels.size == patterns.size
+    invariant every y in 0..b { is_with_its_likes(groups, patterns, tolerance, y, y) }
+
     for a in 0..b {
+      invariant groups.labels.size == patterns.size
+      invariant every y in 0..b { is_with_its_likes(groups, patterns, tolerance, y, y) }
+      invariant is_with_its_likes(groups, patterns, tolerance, b, a)
+
       if are_alike(patterns[a], patterns[b], tolerance) { groups.join(a, b) }
     }
   }
 
   groups.with_several_keys()
+}
+
+// Whether `key` is in the same group as each key before `end` that it's like.
+spec fn is_with_its_likes(
+  groups: Groups,
+  patterns: [List<F64>],
+  tolerance: F64,
+  key: Int,
+  end: Int,
+) -> Bool {
+  require 0 <= end <= key < patterns.size, groups.labels.size == patterns.size
+  require every pattern in patterns { pattern.size == patterns[0].size }
+
+  every other in 0..end {
+    if are_alike(patterns[other], patterns[key], tolerance) {
+      groups.labels[other] == groups.labels[key]
+    }
+  }
 }
 
 fn are_alike(a: [F64], b: [F64], tolerance: F64) -> Bool {

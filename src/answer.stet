@@ -18,7 +18,6 @@ pub fn Answer.is_optimal(self) -> Bool { @improvable_keys.is_empty() }
 
 pub fn fit(job: Job) -> Answer {
   claim if succeeds { result.openings.size == job.effects.size }
-
   claim if succeeds and result.is_optimal() {
     optimality.is_optimal(exact.sheet_of(job, result.openings))
   }

@@ -10,24 +10,63 @@ pub fn Groups.new(key_count: Size) -> Groups {
 
 pub fn Groups.join(edit self, a: Size, b: Size) {
   require a < @labels.size, b < @labels.size
+  claim @labels.size == (old @labels).size and @labels[a] == @labels[b]
+
+  // Keys that were together stay together.
+  claim every x in 0..@labels.size {
+    every y in 0..@labels.size {
+      if (old @labels)[x] == (old @labels)[y] { @labels[x] == @labels[y] }
+    }
+  }
 
   (kept, dropped) = (@labels[a], @labels[b])
   if kept == dropped { return }
   @labels = @labels.map(label => if label == dropped { kept } else { label })
 }
 
+pub spec fn are_together(groups: [List<Size>], a: Int, b: Int) -> Bool {
+  any group in groups {
+    (any key in group { key == a }) and (any key in group { key == b })
+  }
+}
+
 // Returns the groups that have more than one key, in the order of their first keys.
 pub fn Groups.with_several_keys(self) -> List<List<Size>> {
+  claim every group in result {
+    every key in group { key < @labels.size }
+  }
+
+  claim every b in 0..@labels.size {
+    every a in 0..b {
+      if @labels[a] == @labels[b] { are_together(result, a, b) }
+    }
+  }
+
   var found = List<List<Size>>()
   for key, label in @labels {
+    invariant every group in found {
+      every member in group { member < @labels.size }
+    }
+
+    invariant every b in 0..@labels.size {
+      every a in 0..min(b, key) {
+        if @labels[a] == @labels[b] { are_together(found, a, b) }
+      }
+    }
+
     members = @keys_labeled(label)
-    if members.size > 1 and members[0] == key { found.push(members) }
+    if members.size > 1 { found.push_unique(members) }
   }
 
   found
 }
 
 fn Groups.keys_labeled(self, label: Int) -> List<Size> {
+  claim every key in result { key < @labels.size and @labels[key] == label }
+  claim every key in 0..@labels.size {
+    if @labels[key] == label { result.has(key) }
+  }
+
   var keys = List<Size>()
   for key, each in @labels {
     if each == label { keys.push(key) }
