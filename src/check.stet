@@ -2,7 +2,7 @@
 // arithmetic, and shares no code with the solver.
 import big { Integer }
 import ./exact { Sheet }
-import ./optimality { error_at, errors_of, ink_from, is_optimal, meets_dual_condition, values }
+import ./optimality { errors_of, ink_from, is_optimal, meets_dual_condition, values }
 
 // The openings are floats, so they can't be exactly optimal. A key passes if moving it would save
 // no more than one part in this many of the squared error that a blank sheet has.
@@ -14,9 +14,6 @@ pub fn strip_errors(sheet: Sheet) -> List<Integer> {
 
   var errors = List<Integer>()
   for strip, needed in sheet.coverage {
-    invariant errors.size == strip
-    invariant every done in 0..strip { errors[done].value() == error_at(sheet, done) }
-
     var error = needed.neg()
     for key, opening in sheet.openings {
       invariant error.value() == ink_from(sheet, strip, key) - needed.value()
@@ -74,11 +71,7 @@ fn dot(a: [Integer], b: [Integer]) -> Integer {
   claim result.value() == optimality.dot(values(a), values(b), a.size)
 
   var total = Integer.from_int(0)
-  for i in 0..a.size {
-    invariant total.value() == optimality.dot(values(a), values(b), i)
-
-    total = total.add(a[i].mul(b[i]))
-  }
+  for i in 0..a.size { total = total.add(a[i].mul(b[i])) }
 
   total
 }

@@ -43,17 +43,7 @@ pub fn Groups.with_several_keys(self) -> List<List<Size>> {
   }
 
   var found = List<List<Size>>()
-  for key, label in @labels {
-    invariant every group in found {
-      every member in group { member < @labels.size }
-    }
-
-    invariant every b in 0..@labels.size {
-      every a in 0..min(b, key) {
-        if @labels[a] == @labels[b] { are_together(found, a, b) }
-      }
-    }
-
+  for label in @labels {
     members = @keys_labeled(label)
     if members.size > 1 { found.push_unique(members) }
   }

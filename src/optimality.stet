@@ -98,7 +98,6 @@ proof fn no_move_helps(sheet: Sheet, key: Int, move: Int, parts: Int) {
     (values(sheet.effects[key]), values(sheet.coverage), sheet.coverage.size)
   errors = errors_of(sheet)
   error_is_a_parabola(errors, effect, move, parts, strips)
-  squares_are_nonnegative(needs, errors, strips)
   squares_are_nonnegative(effect, errors, strips)
   saving_is_small(
     dot(effect, errors, strips),
@@ -147,26 +146,10 @@ proof fn saving_is_small(
   saving = -(2 * move * parts * slope + move * move * curvature)
   rest = move * curvature + parts * slope
   prove rest * rest >= 0
-  prove curvature * saving == parts * parts * (slope * slope) - rest * rest
-  if opening == 0 and slope >= 0 {
-    prove if move >= 0 and parts > 0 { move * parts * slope >= 0 }
-    prove move * move * curvature >= 0
-    prove parts * parts * blank >= 0
-  } else if curvature > 0 {
-    product_keeps_order(
-      parts * parts,
-      1_000_000_000_000_000_000 * (slope * slope),
-      curvature * blank,
-    )
-    prove curvature * (1_000_000_000_000_000_000 * saving) <= curvature * (parts * parts * blank)
-    product_keeps_order(curvature, 1_000_000_000_000_000_000 * saving, parts * parts * blank)
-  } else {
-    prove saving == 0
-    prove parts * parts * blank >= 0
-  }
-}
 
-proof fn product_keeps_order(factor: Int, a: Int, b: Int) {
-  claim if factor >= 0 and a <= b { factor * a <= factor * b }
-  claim if factor > 0 and factor * a <= factor * b { a <= b }
+  // The completed square.
+  prove curvature * saving == parts * parts * (slope * slope) - rest * rest
+  if curvature > 0 and not (opening == 0 and slope >= 0) {
+    prove curvature * (1_000_000_000_000_000_000 * saving) <= curvature * (parts * parts * blank)
+  }
 }
