@@ -85,12 +85,14 @@ fn number_text(number: F64, scale: F64, precision: Precision) -> Text {
   if number < 0.0 and digits != 0.0.to_fixed(places) { "-{digits}" } else { digits }
 }
 
-// Returns text such as "keys 1, 2 and 5".
+// Returns text such as "keys 1, 2 and 5" or "keys 1 to 24", for keys that are in order.
 fn key_names(keys: [Size]) -> Text {
   require keys.size > 0
 
   names = keys.map(key => "{key + 1}")
   last = names[names.size - 1]
+  is_long_run = keys.size > 3 and keys[keys.size - 1] - keys[0] == keys.size - 1
+  if is_long_run { return "keys {names[0]} to {last}" }
   if names.size == 1 {
     "key {last}"
   } else {
@@ -105,3 +107,5 @@ expect opening_text(0.00012345678, :rounded) == "0.000123457"
 expect opening_text(2e-9, :rounded) == "2.00000e-09"
 expect opening_text(123456789.0, :rounded) == "1.23457e+08"
 expect key_names([0, 1, 4]) == "keys 1, 2 and 5"
+expect key_names([1, 2, 3, 4]) == "keys 2 to 5"
+expect key_names([1, 2, 3, 5]) == "keys 2, 3, 4 and 6"
