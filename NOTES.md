@@ -11,3 +11,12 @@
 3. Keys that the data can't tell apart are flagged together, so I never trust an arbitrary split.
 4. The error shown for a strip is what the openings really leave there.
 5. A mistake in a file is refused with its place, and never turned into an answer.
+
+## Other rules that a user would notice
+- Flags depend on the spreading matrix alone, so a group is flagged even if this job leaves some or all of its keys shut.
+- Groups that share a key are merged, so the two ends of a long group needn't be like each other.
+- A blend doesn't flag a key whose own part in it is under 0.1% of the ink that's moved.
+- A key that delivers no ink stays shut, is marked so, and is in no group.
+- A key whose ink would be under 10⁻¹² of the job's is reported as shut.
+- An answer that fails the check is still printed, with "NOT OPTIMAL" and the keys at fault.
+- Numbers are read as 64-bit floats, so digits past about the 15th are rounded. If the answer is too large for one, the job is refused.
