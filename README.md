@@ -44,8 +44,8 @@ The exit code is 0 for an optimal answer, with or without flags, 1 for one that 
 ## What's proved, and what's tested
 Proved, for every input:
 - When the check passes an answer, no move of any one key, of any size and in either direction, reduces the error by more than the tolerance. Every answer goes through that check.
-- The check rejects exactly the keys that break the dual conditions, and the strip errors that it works out are exact.
-- Any two keys whose patterns are found to be alike end up in one group.
+- The check rejects exactly the keys that break the dual conditions by more than the tolerance, and the strip errors that it works out are exact.
+- Any two patterns that are found to be alike end up in one group.
 
 Checked on every run:
 - No opening is negative. The type that holds an opening has no room for one that is.
@@ -53,5 +53,5 @@ Checked on every run:
 
 Only tested:
 - The solver, against trying every choice of open keys, and on nearly singular and very large presses.
-- Measuring how alike two patterns are, finding blends, and leaving distinct keys unflagged. One test is that any key on which two equally good answers disagree is flagged.
+- Matching patterns to key numbers, measuring how alike two are, finding blends, and leaving distinct keys unflagged. One test is that any key on which two equally good answers disagree is flagged.
 - Reading the files, converting numbers to and from the check's exact form, and printing the tables, the verdict and the flags. A script checks the built program's output against its input files in exact fractions.
