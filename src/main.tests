@@ -50,6 +50,41 @@ test "alike keys are flagged together, even the one that ends up shut" with scen
   })
 }
 
+test "each flagged key is labeled with its own group" with scenarios {
+  expected = """
+    Key  Opening
+      1  15.0000  alike group 1
+      2        0  shut, delivers no ink
+      3  20.0000  alike group 2
+      4        0  shut, alike group 1
+      5  30.0000
+      6        0  shut, alike group 2
+      7  40.0000  alike group 3
+      8        0  shut, alike group 3
+
+    Strip   Needed  Delivered   Error
+        1  15.0000    15.0000  0.0000
+        2  20.0000    20.0000  0.0000
+        3  30.0000    30.0000  0.0000
+        4  40.0000    40.0000  0.0000
+
+    Optimal: opening a shut key, or nudging an open one either way, can't reduce the error.
+    Alike group 1: the data can't tell keys 1 and 4 apart. Don't trust the split between them.
+    Alike group 2: the data can't tell keys 3 and 6 apart. Don't trust the split between them.
+    Alike group 3: the data can't tell keys 7 and 8 apart. Don't trust the split between them.
+
+    """
+  spread = """
+    1 0 0 1 0 0 0 0
+    0 0 1 0 0 1 0 0
+    0 0 0 0 1 0 0 0
+    0 0 0 0 0 0 1 1
+    """
+  with_files(spread, "15 20 30 40", () => {
+    expect run_command("press job") == CommandResult { stdout: expected }
+  })
+}
+
 test "--full prints the numbers that were checked" with scenarios {
   with_files("3", "1", () => {
     output = run_command("press job --full").stdout
