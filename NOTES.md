@@ -15,7 +15,8 @@
 ## Other rules that a user would notice
 - Flags depend on the spreading matrix alone, so a group is flagged even if this job leaves some or all of its keys shut.
 - Groups that share a key are merged, so the two ends of a long group needn't be like each other.
-- A blend doesn't flag a key whose own part in it is under 0.1% of the ink that's moved.
+- A blend doesn't flag a key whose own part in it is under 0.1% of the ink that's moved, taken as the root of the sum of the moves' squares.
+- A key that a blend imitates is grouped with the blend's main key, and with each that moves at least a quarter as far. A lesser one is flagged only if it can be imitated itself, or counts in another blend.
 - A key that delivers no ink stays shut, is marked so, and is in no group.
 - A key whose ink would be under 10⁻¹² of the job's is reported as shut.
 - An answer that fails the check is still printed, with "NOT OPTIMAL" and the keys at fault.

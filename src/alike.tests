@@ -42,6 +42,39 @@ test "a key that acts like a blend of its neighbors is flagged with them" {
     == [[0, 1, 2]]
 }
 
+test "a blend's lesser key is flagged with it if it moves a quarter as far as the main one" {
+  // Key 1 is within 1.5% of key 0 plus some of key 2. Nothing comes within 5% of key 2 itself.
+  expect groups_of([[1.0, 0.0, 0.0], [1.0, 0.251, 0.015], [0.0, 1.0, 0.0]]) == [[0, 1, 2]]
+  expect groups_of([[1.0, 0.0, 0.0], [1.0, 0.249, 0.015], [0.0, 1.0, 0.0]]) == [[0, 1]]
+}
+
+// Key 2 is exactly keys 0 and 1 with a trace of key 3. The moves of that trade have a length of
+// about 2, so key 3's part in it is `share`.
+fn blend_with_trace(share: F64) -> List<List<Amount>> {
+  [[1.0, 0.0, 0.0], [0.0, 1.0, 0.0], [1.0, 1.0, 2.0 * share], [0.0, 0.0, 1.0]]
+}
+
+test "an exact blend flags a key whose part in it is 0.1% or more, at any tolerance" {
+  percent = each(0.000001, 2.0, 20.0)
+
+  // A wide tolerance lets the blend stop a little short, which makes key 3's part that much larger.
+  edge = 0.001 * (1.0 - (percent / 100.0).powi(2)).sqrt()
+  expect groups_of(blend_with_trace(1.001 * edge), percent) == [[0, 1, 2, 3]]
+  expect groups_of(blend_with_trace(0.999 * edge), percent) == [[0, 1, 2]]
+}
+
+// The best blend of keys 0 and 2 leaves `miss` of key 1's pattern unmatched.
+fn near_blend(miss: F64) -> List<List<Amount>> {
+  side = ((1.0 - miss * miss) / 2.0).sqrt()
+  [[1.0, 0.0, 0.0], [side, side, miss], [0.0, 1.0, 0.0]]
+}
+
+test "the tolerance decides how close a blend has to come" {
+  percent = each(0.000001, 2.0, 20.0)
+  expect groups_of(near_blend(0.99 * percent / 100.0), percent) == [[0, 1, 2]]
+  expect groups_of(near_blend(1.01 * percent / 100.0), percent) == []
+}
+
 test "pairs that also blend into each other are one group" {
   expect groups_of([[1.0, 0.0], [1.0, 0.0], [1.0, 1.0], [1.0, 1.0], [0.0, 1.0], [0.0, 1.0]])
     == [[0, 1, 2, 3, 4, 5]]

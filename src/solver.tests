@@ -24,6 +24,14 @@ test "a blank job, and a key that delivers nothing, stay shut" {
   expect solve(job_of([[0.0]], [6.0])) == [0.0]
 }
 
+test "a key is reported as shut only if its ink is under 10^-12 of the job's" {
+  (strength, needed) = (each(1.0, 1e-30, 1e30), each(1.0, 1e-30, 1e30))
+  rows: List<List<Amount>> = [[1.0, 0.0], [0.0, strength]]
+  kept = solve(job_of(rows, [needed, 1.01e-12 * needed]))[1]
+  expect (kept * strength / needed * 1e12).round_to(9) == 1.01
+  expect solve(job_of(rows, [needed, 0.99e-12 * needed]))[1] == 0.0
+}
+
 test "the units don't matter" {
   openings = solve(job_of([[2e-200, 1e200], [1e-200, 2e200]], [4e100, 5e100]))
   expect (openings[0] / 1e300).round_to(9) == 1.0
