@@ -18,6 +18,12 @@ pub fn Answer.is_optimal(self) -> Bool { @improvable_keys.is_empty() }
 
 pub fn fit(job: Job) -> Answer {
   claim if succeeds { result.openings.size == job.effects.size }
+
+  // The other claims are about this sheet, which has the job's own numbers and the openings.
+  claim if succeeds {
+    exact.sheet_of(job, result.openings).holds(job, result.openings)
+  }
+
   claim if succeeds and result.is_optimal() {
     optimality.is_optimal(exact.sheet_of(job, result.openings))
   }

@@ -12,30 +12,74 @@ pub data Sheet {
   openings: List<Integer>,
 } where openings.size == effects.size, every effect in effects { effect.size == coverage.size }
 
+// Whether the sheet has exactly the job's numbers and these openings, each in its place.
+pub spec fn Sheet.holds(self, job: Job, openings: [Amount]) -> Bool {
+  are_in_units(@coverage, job.coverage, 2 * @places)
+    and are_in_units(@openings, openings, @places)
+    and @effects.size == job.effects.size
+    and every key, effect in job.effects { are_in_units(@effects[key], effect, @places) }
+}
+
+spec fn are_in_units(counts: [Integer], amounts: [Amount], places: Int) -> Bool {
+  counts.size == amounts.size
+    and every at, amount in amounts { is_in_units(counts[at].value(), amount, places) }
+}
+
+// Whether `count` units of 10^-places are exactly the amount.
+spec fn is_in_units(count: Int, amount: Amount, places: Int) -> Bool {
+  amount.decimal_digits() is some((digits, exponent))
+    and places + exponent >= 0
+    and count == digits * big.power(10, places + exponent)
+}
+
 pub fn sheet_of(job: Job, openings: [Amount]) -> Sheet {
   require openings.size == job.effects.size
+  claim result.holds(job, openings)
 
   var places = max(places_needed(job.coverage), places_needed(openings))
-  for effect in job.effects { places = max(places, places_needed(effect)) }
+  for key, effect in job.effects {
+    invariant every amount in job.coverage { fits_in_places(amount, places) }
+    invariant every amount in openings { fits_in_places(amount, places) }
+    invariant every done in 0..key {
+      every amount in job.effects[done] { fits_in_places(amount, places) }
+    }
+
+    places = max(places, places_needed(effect))
+  }
 
   Sheet {
     places,
-    coverage: job.coverage.map(amount => in_units(amount, 2 * places)),
-    effects: job.effects.map(effect => effect.map(amount => in_units(amount, places))),
-    openings: openings.map(amount => in_units(amount, places)),
+    coverage: all_in_units(job.coverage, 2 * places),
+    effects: job.effects.map(effect => all_in_units(effect, places)),
+    openings: all_in_units(openings, places),
   }
 }
 
 // Returns the float that's nearest to an amount of ink, or none if it's too large for one.
 pub fn Sheet.ink_as_float(self, ink: Integer) -> F64? { "{ink}e-{2 * @places}".to_float() }
 
+spec fn fits_in_places(amount: Amount, places: Int) -> Bool {
+  amount.decimal_digits() is some((_, exponent)) and places + exponent >= 0
+}
+
 fn places_needed(amounts: [Amount]) -> Size {
+  claim every amount in amounts { fits_in_places(amount, result) }
+
   var places: Size = 0
   for amount in amounts { places = max(places, -decimal(amount).1) }
   places
 }
 
+fn all_in_units(amounts: [Amount], places: Size) -> List<Integer> {
+  proved require every amount in amounts { fits_in_places(amount, places) }
+  claim are_in_units(result, amounts, places)
+
+  amounts.map(amount => in_units(amount, places))
+}
+
 fn in_units(amount: Amount, places: Size) -> Integer {
+  claim if fits_in_places(amount, places) { is_in_units(result.value(), amount, places) }
+
   (digits, exponent) = decimal(amount)
   if digits == 0 { return Integer.from_int(0) }
   Integer.from_int(10).pow(places + exponent).mul_int(digits)
