@@ -1,6 +1,6 @@
 // The solver proposes the openings, and the check decides whether they're optimal.
 import ./check
-import ./exact
+import ./exact { Sheet }
 import ./job { Amount, Job }
 import ./optimality
 import ./solver { Overflow }
@@ -28,11 +28,24 @@ pub fn fit(job: Job) -> Answer {
     optimality.is_optimal(exact.sheet_of(job, result.openings))
   }
 
+  // The keys that are named as being at fault are exactly those that are.
+  claim if succeeds {
+    are_the_keys_at_fault(result.improvable_keys, exact.sheet_of(job, result.openings))
+  }
+
+  // Every strip is there, in order, with what it needs and what the openings leave on it.
+  claim if succeeds {
+    result.strips.size == job.coverage.size
+      and are_true_strips(result.strips, job, exact.sheet_of(job, result.openings))
+  }
+
   openings = solver.solve(job)
   sheet = exact.sheet_of(job, openings)
 
   var strips = List<Strip>()
   for strip, error in check.strip_errors(sheet) {
+    invariant strips.size == strip and are_true_strips(strips, job, sheet)
+
     strips.push(Strip {
       needed: job.coverage[strip],
       delivered: sheet.ink_as_float(sheet.coverage[strip].add(error)) else fail Overflow {},
@@ -41,4 +54,24 @@ pub fn fit(job: Job) -> Answer {
   }
 
   Answer { openings, strips, improvable_keys: check.improvable_keys(sheet) }
+}
+
+spec fn are_the_keys_at_fault(keys: [Size], sheet: Sheet) -> Bool {
+  (every key in keys { key < sheet.openings.size }) and every key in 0..sheet.openings.size {
+    keys.has(key) == not optimality.meets_dual_condition(sheet, key)
+  }
+}
+
+// Whether these are the sheet's first strips, with their exact ink and error each rounded once.
+spec fn are_true_strips(strips: [Strip], job: Job, sheet: Sheet) -> Bool {
+  strips.size <= job.coverage.size
+    and strips.size <= sheet.coverage.size
+    and every at, strip in strips {
+      strip.needed == job.coverage[at]
+        and sheet.ink_rounds_to(
+          optimality.ink_from(sheet, at, sheet.openings.size),
+          strip.delivered,
+        )
+        and sheet.ink_rounds_to(optimality.error_at(sheet, at), strip.error)
+    }
 }

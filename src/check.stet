@@ -30,6 +30,7 @@ pub fn strip_errors(sheet: Sheet) -> List<Integer> {
 // Returns the keys that could be moved to reduce the error. The openings are optimal if there are
 // none.
 pub fn improvable_keys(sheet: Sheet) -> List<Size> {
+  claim every key in result { key < sheet.openings.size }
   claim every key in 0..sheet.openings.size {
     result.has(key) == not meets_dual_condition(sheet, key)
   }

@@ -56,7 +56,19 @@ pub fn sheet_of(job: Job, openings: [Amount]) -> Sheet {
 }
 
 // Returns the float that's nearest to an amount of ink, or none if it's too large for one.
-pub fn Sheet.ink_as_float(self, ink: Integer) -> F64? { "{ink}e-{2 * @places}".to_float() }
+pub fn Sheet.ink_as_float(self, ink: Integer) -> F64? {
+  claim if result is some(number) { @ink_rounds_to(ink.value(), number) }
+
+  "{ink}e-{2 * @places}".to_float()
+}
+
+// Whether `number` is what an amount of ink reads as, when it's written out with every digit.
+pub spec fn Sheet.ink_rounds_to(self, ink: Int, number: F64) -> Bool {
+  any text: Text {
+    text.bytes == signed_decimal(ink) + "e-".bytes + signed_decimal(2 * @places)
+      and identical(text.to_float(), some(number))
+  }
+}
 
 spec fn fits_in_places(amount: Amount, places: Int) -> Bool {
   amount.decimal_digits() is some((_, exponent)) and places + exponent >= 0
