@@ -8,6 +8,9 @@ pub data Normalized { direction: List<F64>, peak: F64, relative_length: F64 }
 
 // Returns none for a vector of zeros, which has no direction.
 pub fn normalize(amounts: [Amount]) -> Normalized? {
+  claim (result is not none) == any amount in amounts { amount > 0.0 }
+  claim if result is some(split) { split.direction.size == amounts.size }
+
   peak = try amounts.max()
   if peak == 0.0 { return none }
 
@@ -20,12 +23,31 @@ pub data WorkingKey { key: Size, effect: Normalized }
 
 // Returns the keys that deliver any ink, in order.
 pub fn working_keys(job: Job) -> List<WorkingKey> {
+  claim are_working_keys(result, job, job.effects.size)
+
   var working = List<WorkingKey>()
   for key, amounts in job.effects {
+    invariant are_working_keys(working, job, key)
+
     if normalize(amounts) is some(effect) { working.push(WorkingKey { key, effect }) }
   }
 
   working
+}
+
+// Whether `working` has just the keys before `end` that deliver ink, in order, with their effects.
+pub spec fn are_working_keys(working: [WorkingKey], job: Job, end: Int) -> Bool {
+  require 0 <= end <= job.effects.size
+
+  (every each in working {
+    each.key < end and identical(normalize(job.effects[each.key]), some(each.effect))
+  })
+    and (every key in 0..end {
+      normalize(job.effects[key]) is none or any each in working { each.key == key }
+    })
+    and every later in 0..working.size {
+      every earlier in 0..later { working[earlier].key < working[later].key }
+    }
 }
 
 pub fn length(vector: [F64]) -> F64 { math.dot(vector, vector).sqrt() }
