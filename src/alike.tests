@@ -1,6 +1,7 @@
 import random
 import ./job { Amount }
 import ./plain
+import ./plain_groups
 import ./samples { Few, press_job, small_job, squared_error }
 
 // Takes each key's effect, where the files have each strip's.
@@ -136,4 +137,30 @@ test "each key that the others can imitate is flagged, and each group has such a
   }
 
   for group in groups { expect group.any(key => unmatched_share(job, key) <= 0.1) }
+}
+
+// Ten keys that mostly reach a strip or two each, so there are often several groups, and keys that
+// deliver nothing between them.
+fn patchy_job(seed: u32) -> Job {
+  var rng = random.new(seed)
+  effects: List<List<Amount>> = List.filled_by(10, _ => {
+    List.filled_by(10, _ => if rng.below(6) == 0 { rng.float() } else { 0.0 })
+  })
+
+  Job { coverage: List.filled_by(10, _ => F64(rng.below(2))), effects }
+}
+
+test "the groups are those that a plain version of the rules finds" (seed: u32) {
+  (job, percent) = (patchy_job(seed), each(5.0, 30.0))
+  expect find_groups(job, percent) == plain_groups.expected_groups(job, percent / 100.0)
+}
+
+// A blend finds most alike pairs too, so the groups alone would hide a slip here.
+test "two patterns are alike if the distance between them is within the tolerance" {
+  expect are_alike([0.375, 0.0, 0.25], [0.0, 0.5, 0.25], 0.625)
+  expect not are_alike([0.375, 0.0, 0.25], [0.0, 0.5, 0.25], 0.624)
+}
+
+test "two groups stay apart if one is only a lesser part of the other's blend" {
+  expect groups_of([[1.0, 0.0], [1.0, 0.1], [0.0, 1.0], [0.0, 1.0]]) == [[0, 1], [2, 3]]
 }

@@ -1,0 +1,59 @@
+// A slow, obvious version of the rules for flags in README.md and NOTES.md. It shares no code and
+// no constant with the real one.
+import ./job { Amount, Job }
+import ./plain
+import ./samples { squared_error }
+
+pub fn expected_groups(job: Job, tolerance: F64) -> List<List<Size>> {
+  every_key: List<Size> = List.filled_by(job.effects.size, key => key)
+  keys = every_key.filter(key => job.effects[key].any(amount => amount > 0.0))
+  patterns = job.effects.map(effect => pattern_of(effect))
+  flagged_with = every_key.map(key => companions(patterns, keys, key, tolerance))
+
+  var groups = List<List<Size>>()
+  for first in keys {
+    var group: List<Size> = [first]
+    for _ in keys {
+      group = keys.filter(key => group.any(member => {
+        key == member or flagged_with[key].has(member) or flagged_with[member].has(key)
+      }))
+    }
+
+    if group.size > 1 and group[0] == first { groups.push(group) }
+  }
+
+  groups
+}
+
+fn pattern_of(effect: [Amount]) -> List<Amount> {
+  length = effect.sum(x => x * x).sqrt()
+  effect.map(x => if length == 0.0 { 0.0 } else { x / length })
+}
+
+// Returns those of `keys` that `key` is like, or that count in a blend which imitates it.
+fn companions(patterns: [List<Amount>], keys: [Size], key: Size, tolerance: F64) -> List<Size> {
+  others = keys.filter(other => other != key)
+  is_imitated = cheapest_trade(patterns, key, others, damping: 0.001 * tolerance).cost <= tolerance
+  moves = cheapest_trade(patterns, key, others, damping: tolerance).moves
+  others.filter(other => {
+    gaps = List.filled_by(patterns[key].size, at => patterns[key][at] - patterns[other][at])
+    gaps.sum(gap => gap * gap).sqrt() <= tolerance
+      or (is_imitated and moves.all(move => 4.0 * moves[other].abs() >= move.abs()))
+  })
+}
+
+data Trade { moves: List<F64>, cost: F64 }
+
+// Fits the others to a key's pattern. Each key gets an extra strip, which charges for its move.
+fn cheapest_trade(patterns: [List<Amount>], key: Size, others: [Size], damping: F64) -> Trade {
+  var effects = copy patterns
+  for own, edit effect in effects {
+    for extra in 0..patterns.size {
+      effect.push(if extra == own { damping } else { 0.0 })
+    }
+  }
+
+  imitation = Job { coverage: effects[key], effects }
+  moves = plain.plain_fit(imitation, others) else panic("the damping leaves a single answer")
+  Trade { cost: squared_error(imitation, moves).sqrt(), moves }
+}
