@@ -52,7 +52,7 @@ fn column(rows: [List<Amount>], at: Size) -> List<Amount> { rows.map(row => row[
 // Returns one or more rows, all of the same size.
 fn read_rows(text: Str, source: Source) -> List<List<Amount>> {
   var rows = List<List<Amount>>()
-  for index, line in text.trim_prefix("\u{feff}").lines() {
+  for index, line in lines_of(text) {
     content = line.cut('#').0
     if content.is_blank() { continue }
 
@@ -66,6 +66,12 @@ fn read_rows(text: Str, source: Source) -> List<List<Amount>> {
 
   if rows.is_empty() { fail Mistake { source, problem: :no_numbers } }
   rows
+}
+
+// A lone CR ends a line too, as in a Mac spreadsheet's export. Otherwise a comment there would hide
+// the rest of the file.
+fn lines_of(text: Str) -> List<Str> {
+  text.trim_prefix("\u{feff}").lines().flat_map(line => line.split('\r').list())
 }
 
 // A row is split at commas or at spaces and never at both, so that decimal commas, as in "0,5 0,3",

@@ -15,6 +15,14 @@ test "comments, blank lines, tabs and a spreadsheet's export are read" {
     == job_of([[0.5, 0.1], [0.0, 2.0]], [1.0, 2.0])
 }
 
+test "any kind of line break ends a row and a comment" {
+  end = each("\n", "\r\n", "\r")
+  expect read_job("1 0 # left{end}0 1{end}", "3 # left{end}4{end}")
+    == job_of([[1.0, 0.0], [0.0, 1.0]], [3.0, 4.0])
+  expect refusal("1 0 # left{end}{end}0{end}", "3")
+    == "spread: line 3: has 1 number, but the first row has 2"
+}
+
 expect read_job("1", "-0").coverage[0].bits() == 0
 
 test "only finite numbers are read" {
