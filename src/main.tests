@@ -114,6 +114,8 @@ test "bad input gets a message and no answer" with scenarios {
     expect run_command("press x") == refused("\"x\": no such file or folder")
     expect run_command("job press")
       == refused("job: line 1: -1 is negative, and an amount of ink can't be")
+    expect run_command("press job")
+      == refused("job: line 1: -1 is negative, and an amount of ink can't be")
     expect run_command("press -", input: "") == refused("standard input: has no numbers")
     expect run_command("press -", input: "1e300")
       == refused("the answer is too large to work out. Check the units")

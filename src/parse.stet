@@ -83,6 +83,11 @@ fn read_row(content: Str) -> List<Amount> {
 
 fn read_amount(word: Str) -> Amount {
   number = word.to_float() else fail Problem.not_a_number(word)
-  if number < 0.0 { fail Problem.negative(word) }
+  if is_negative(word) { fail Problem.negative(word) }
   number.abs()  // This turns -0 into 0.
+}
+
+// This goes by the digits, since a number that's too small for a float is read as 0.
+fn is_negative(number: Str) -> Bool {
+  number.starts_with("-") and number.lower_ascii().cut('e').0.bytes.any(c => c is '1'..='9')
 }

@@ -1,3 +1,4 @@
+import sim
 import ./samples { Few, job_of, small_job }
 
 fn refusal(spread: Str, coverage: Str) -> Text {
@@ -25,6 +26,12 @@ test "any kind of line break ends a row and a comment" {
 
 expect read_job("1", "-0").coverage[0].bits() == 0
 
+test "a negative number is refused however small it is, but a negative zero isn't" {
+  word = each("-1e-9", "-5e-324", "-1e-400", "-0.01E-999")
+  expect refusal("1", word) == "coverage: line 1: {word} is negative, and an amount of ink can't be"
+  expect refusal("1", each("-0.000", "-0e-15", "-0.0E+01", "1e-400")) == "accepted"
+}
+
 test "only finite numbers are read" {
   word = each("x", "nan", "inf", "1e999", "40%")
   expect refusal("# press\n1 {word}", "1")
@@ -36,6 +43,8 @@ test "each mistake is named, with its place" {
   expect refusal("0,5 0,3", "1") == "spread: line 1: \"5 0\" isn't a number, or is too large"
   expect refusal("1", "\n-2") == "coverage: line 2: -2 is negative, and an amount of ink can't be"
   expect refusal("1 2\n3", "1 2") == "spread: line 2: has 1 number, but the first row has 2"
+  expect refusal("1\n2\n3 4", "1 2 3") == "spread: line 3: has 2 numbers, but the first row has 1"
+  expect refusal("1\n2", "1") == "coverage: covers 1 strip, but the spreading matrix has 2 rows"
   expect refusal("# nothing", "1") == "spread: has no numbers"
   expect refusal("1", "") == "coverage: has no numbers"
   expect refusal("1 2", "1 2") == "coverage: covers 2 strips, but the spreading matrix has 1 row"
@@ -48,6 +57,22 @@ test "a job that's written out reads back" (seed: u32, strips: Few, keys: Few, h
   separator = if has_commas { "," } else { " " }
   rows = List.filled_by(strips, strip => job.effects.map(each => "{each[strip]}").join(separator))
   expect read_job(rows.join("\n"), job.coverage.map(needed => "{needed}").join("\n")) == job
+}
+
+test "a bad number anywhere is refused with its file and line" (seed: u32, strips: Few, keys: Few) {
+  job = small_job(seed, strips, keys)
+  var rows = List.filled_by(strips, strip => job.effects.map(each => "{each[strip]}"))
+  var needs = job.coverage.map(needed => "{needed}")
+  (strip, key) = (Sim.below(strips), Sim.below(keys))
+  (source, word) = (each(Source.all), each("-1", "1O"))
+  match source {
+    :spread => rows[strip][key] = word
+    :coverage => needs[strip] = word
+  }
+
+  spread = rows.map(row => row.join(" ")).join("\n# next strip\n")
+  message = refusal(spread, needs.join("\n\n"))
+  expect message.starts_with("{source.name}: line {2 * strip + 1}: ") and message.contains(word)
 }
 
 test "any text is read or refused, with no panic" (spread: Text, coverage: Text) {
