@@ -34,12 +34,19 @@ pub fn solve(job: Job) -> List<Amount> {
 
   for at, level in search.levels {
     if level < least_level { continue }
-    effect = working[at].effect
-    opening = level * (need.relative_length / effect.relative_length) * (need.peak / effect.peak)
+    opening = opening_for(level, need, working[at].effect)
     openings[working[at].key] = Amount.of(opening) else fail Overflow {}
   }
 
   openings
+}
+
+fn opening_for(level: F64, need: linear.Normalized, effect: linear.Normalized) -> F64 {
+  share = level * (need.relative_length / effect.relative_length)
+  scale = need.peak / effect.peak
+
+  // A scale that's too large for a float can still give a small share an opening that fits.
+  if scale.is_finite() { share * scale } else { share * need.peak / effect.peak }
 }
 
 // `columns` and `target` are reflected together, which changes no length or angle, so that the open

@@ -40,6 +40,11 @@ test "the units don't matter" {
 
 expect solve(job_of([[1e-300]], [1e300])) fails Overflow {}
 
+test "an opening that fits in a float isn't refused for a strip that no key reaches" {
+  openings = solve(job_of([[1e-10], [0.0]], [1e295, 1e300]))
+  expect (openings[0] / 1e305).round_to(9) == 1.0
+}
+
 test "no choice of open keys does better" (seed: u32, strips: Few, keys: Few) {
   job = small_job(seed, strips, keys)
   least_error = squared_error(job, plain.best_answers(job)[0])
