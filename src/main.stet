@@ -23,6 +23,10 @@ Options is cli.Cli {
   spread as "SPREAD", coverage as "COVERAGE", alike as "--alike PERCENT"
 }
 
+fn Options.precision(self) -> report.Precision {
+  if @full { :full } else { :rounded }
+}
+
 table Exit    | code: u8 {
   optimal     | 0
   not_optimal | 1
@@ -56,6 +60,21 @@ fn read_job(options: Options) -> Job {
 }
 
 fn run(options: Options) -> Exit {
+  // All that's printed is the report on the job that was read, with its own answer and groups. The
+  // exit code is 0 if no key failed the check, and otherwise 1.
+  claim if succeeds {
+    last read_job returned job
+      and answer.fit(job) returns fitted
+      and io.printed()
+        == report.render(
+          job,
+          fitted,
+          alike.find_groups(job, options.alike),
+          options.precision(),
+        ).bytes
+      and result.code == if fitted.improvable_keys.is_empty() { 0 } else { 1 }
+  }
+
   job = read_job(options)
   fitted = answer.fit(job) catch _ {
     fail Failure {
@@ -65,7 +84,7 @@ fn run(options: Options) -> Exit {
   }
 
   alike_groups = alike.find_groups(job, options.alike)
-  text = report.render(job, fitted, alike_groups, if options.full { :full } else { :rounded })
+  text = report.render(job, fitted, alike_groups, options.precision())
   io.with_stdout(add => add(text)) catch e {
     fail Failure { exit: :output_lost, message: "the output is incomplete: {e.text()}" }
   }

@@ -23,6 +23,10 @@ pub fn render(job: Job, answer: Answer, alike_groups: [List<Size>], precision: P
 fn group_name(at: Size) -> Text { "Alike group {at + 1}" }
 
 fn verdict(answer: Answer) -> Text {
+  claim result.starts_with(
+    if answer.improvable_keys.is_empty() { "Optimal:" } else { "NOT OPTIMAL:" }
+  )
+
   if answer.is_optimal() {
     "Optimal: opening a shut key, or nudging an open one either way, can't reduce the error.\n"
   } else {
