@@ -1,0 +1,73 @@
+// These tests read a report back, as the operator would, and compare it with the answer.
+import ./alike
+import ./answer { fit }
+import ./job { Amount }
+import ./samples { Few, job_of, small_job }
+
+// The words of each row of a table, without its heading.
+fn rows_of(report: Str, table_at: Size) -> List<List<Str>> {
+  report.split_text("\n\n").list()[table_at].lines()[1..].map(line => line.words().list())
+}
+
+fn number_in(word: Str) -> F64 { word.to_float() else panic("a cell holds a number") }
+
+// These units reach each way of writing a number, for the openings and for the ink.
+fn in_each_unit(job: Job) -> Job {
+  (ink, strength) = (each(1e-30, 1e-5, 1.0, 1e5, 1e30), each(1.0, 1e-9))
+  effects: List<List<Amount>> = job.effects.map(effect => effect.map(amount => amount * strength))
+  Job { coverage: job.coverage.map(amount => amount * ink), effects }
+}
+
+// Whether the word is the number itself or, if it's rounded, right to six digits of `scale`.
+fn shows(word: Str, number: F64, scale: F64, precision: Precision) -> Bool {
+  allowed = if precision is :full { 0.0 } else { 5e-6 * max(scale, number.abs()) }
+  (number_in(word) - number).abs() <= allowed
+}
+
+test "each strip's row reads back as its ink and error" (seed: u32, strips: Few, keys: Few) {
+  (job, precision) = (in_each_unit(small_job(seed, strips, keys)), each(Precision.all))
+  fitted = fit(job)
+  report = render(job, fitted, [], precision)
+  rows = rows_of(report, 1)
+  expect rows.size == strips
+
+  scale = job.coverage.max() else panic("a job has a strip")
+  for at, strip in fitted.strips {
+    expect rows[at].size == 4 and rows[at][0] == "{at + 1}"
+    expect shows(rows[at][1], strip.needed, scale, precision)
+    expect shows(rows[at][2], strip.delivered, scale, precision)
+    expect shows(rows[at][3], strip.error, scale, precision)
+    expect rows[at][3].starts_with("+") == (number_in(rows[at][3]) > 0.0)
+  }
+}
+
+test "each key's row reads back as its opening and notes" (seed: u32, strips: Few, keys: Few) {
+  (job, precision) = (in_each_unit(small_job(seed, strips, keys)), each(Precision.all))
+  (fitted, groups) = (fit(job), alike.find_groups(job, alike.default_percent))
+  report = render(job, fitted, groups, precision)
+  rows = rows_of(report, 0)
+  expect rows.size == keys
+
+  for key, opening in fitted.openings {
+    expect rows[key][0] == "{key + 1}"
+    expect shows(rows[key][1], opening, opening, precision) and not rows[key][1].starts_with("-")
+
+    notes = rows[key][2..].join(" ")
+    expect notes.contains("shut") == (opening == 0.0)
+    expect notes.contains("delivers no ink") == (job.effects[key].max() == 0.0)
+    expect notes.contains("alike") == groups.any(group => group.has(key))
+    for at, group in groups {
+      expect notes.ends_with("alike group {at + 1}") == group.has(key)
+    }
+  }
+}
+
+test "an answer that fails the check names every key at fault, and keeps its flags" {
+  job = job_of([[1e300, 0.0, 1e300]], [1e-300])
+  ending = """
+    NOT OPTIMAL: the check found that moving keys 1 and 3 would reduce the error.
+    Alike group 1: the data can't tell keys 1 and 3 apart. Don't trust the split between them.
+
+    """
+  expect render(job, fit(job), [[0, 2]], :rounded).ends_with(ending)
+}
