@@ -8,3 +8,7 @@ pub data Job {
   coverage: List<Amount>,       // What each strip needs.
   effects: List<List<Amount>>,  // For each key, what an opening of 1 delivers to each strip.
 } where every effect in effects { effect.size == coverage.size }
+
+test "an amount can't be negative, however slightly, or anything but finite" {
+  expect Amount.of(each(-5e-324, -1.0, F64.infinity(), F64.nan())) is none
+}

@@ -48,6 +48,8 @@ test "each mistake is named, with its place" {
   expect refusal("# nothing", "1") == "spread: has no numbers"
   expect refusal("1", "") == "coverage: has no numbers"
   expect refusal("1 2", "1 2") == "coverage: covers 2 strips, but the spreading matrix has 1 row"
+  expect refusal("1\n2", "1 2 3\n4 5 6")
+    == "coverage: the coverage has to be one row or one column. Are the two files swapped?"
   expect refusal("1 2", "1 2\n3 4")
     == "coverage: the coverage has to be one row or one column. Are the two files swapped?"
 }

@@ -1,5 +1,6 @@
+import random
 import ./plain
-import ./samples { Few, job_of, small_job, squared_error }
+import ./samples { Few, job_of, press_job, small_job, squared_error }
 
 fn rounded(job: Job) -> List<F64> { solve(job).map(opening => opening.round_to(9)) }
 
@@ -49,4 +50,18 @@ test "no choice of open keys does better" (seed: u32, strips: Few, keys: Few) {
   job = small_job(seed, strips, keys)
   least_error = squared_error(job, plain.best_answers(job)[0])
   expect (squared_error(job, solve(job)) - least_error).abs() <= 1e-9
+}
+
+// Every key ends up open here, so each one that's shut on the way has to be opened again.
+test "the openings that a job was made from are found again" (seed: u32) {
+  var rng = random.new(seed)
+  effects = press_job(seed, 16, 16, each(0.6, 1.5)).effects
+  wanted = List.filled_by(16, _ => 1.0 + 99.0 * rng.float())
+  coverage: List<Amount> = List.filled_by(16, strip => {
+    List.filled_by(16, key => wanted[key] * effects[key][strip]).sum()
+  })
+
+  for key, opening in solve(Job { coverage, effects }) {
+    expect (opening - wanted[key]).abs() <= 1e-7
+  }
 }
