@@ -90,13 +90,9 @@ fn pair_links(working: [WorkingKey], tolerance: F64) -> List<Link> {
 
   var links = List<Link>()
   for b, second in working {
-    invariant every done in 0..b { links_its_likes(links, working, tolerance, done, done) }
-    invariant every link in links { is_alike_pair(link, working, tolerance) }
-
     for a in 0..b {
       invariant every done in 0..b { links_its_likes(links, working, tolerance, done, done) }
       invariant links_its_likes(links, working, tolerance, b, a)
-      invariant every link in links { is_alike_pair(link, working, tolerance) }
 
       first = working[a]
       if are_alike(first.effect.direction, second.effect.direction, tolerance) {

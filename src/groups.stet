@@ -137,7 +137,6 @@ fn Groups.with_several_keys(self) -> List<List<Size>> {
 
   var found = List<List<Size>>()
   for label in @labels {
-    invariant are_tidy(found)
     invariant every group in found {
       group[0] < @labels.size and group == @keys_labeled(@labels[group[0]])
     }

@@ -23,31 +23,24 @@ pub data WorkingKey { key: Size, effect: Normalized }
 
 // Returns the keys that deliver any ink, in order.
 pub fn working_keys(job: Job) -> List<WorkingKey> {
-  claim are_working_keys(result, job, job.effects.size)
+  claim every each in result {
+    each.key < job.effects.size and identical(normalize(job.effects[each.key]), some(each.effect))
+  }
+
+  claim every key in 0..job.effects.size {
+    normalize(job.effects[key]) is none or any each in result { each.key == key }
+  }
+
+  claim every later in 0..result.size {
+    every earlier in 0..later { result[earlier].key < result[later].key }
+  }
 
   var working = List<WorkingKey>()
   for key, amounts in job.effects {
-    invariant are_working_keys(working, job, key)
-
     if normalize(amounts) is some(effect) { working.push(WorkingKey { key, effect }) }
   }
 
   working
-}
-
-// Whether `working` has just the keys before `end` that deliver ink, in order, with their effects.
-pub spec fn are_working_keys(working: [WorkingKey], job: Job, end: Int) -> Bool {
-  require 0 <= end <= job.effects.size
-
-  (every each in working {
-    each.key < end and identical(normalize(job.effects[each.key]), some(each.effect))
-  })
-    and (every key in 0..end {
-      normalize(job.effects[key]) is none or any each in working { each.key == key }
-    })
-    and every later in 0..working.size {
-      every earlier in 0..later { working[earlier].key < working[later].key }
-    }
 }
 
 pub fn length(vector: [F64]) -> F64 { math.dot(vector, vector).sqrt() }
