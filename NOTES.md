@@ -3,6 +3,8 @@
 ## Open questions about the spec
 - **Can a key open too far?** The spec gives no upper limit, so there's none. A job that needs more ink than the press can give gets an opening that the press can't reach.
 - **Is only a pair of neighbors flagged?** The spec's reason for a flag is an arbitrary split. That also comes about between keys that aren't neighbors, and when one key acts like a blend of several, so those are flagged too.
+- **Must every key of a blend be in one group?** Taken as no, or noise would merge distant groups. So if key 2 is key 1 plus a tenth of key 3, and keys 3 and 4 are twins, all four are flagged, but as two groups, though a little ink can also move between those.
+- **Is "0,5" one number or two?** Two, since commas separate numbers. A decimal comma is usually refused, because the rows or the counts then don't fit. But a one-key matrix written that way is read as two keys.
 - **Can a measured spread be slightly negative?** Taken as no: a key can't remove ink, so a negative number in either file is refused.
 
 ## Rules that must always hold

@@ -39,19 +39,27 @@ The exit code is 0 for an optimal answer, with or without flags, 1 for one that 
 
 **Optimal** means that no move of any one key saves more than 10⁻¹⁸ of the squared error that a blank sheet has. The check uses exact arithmetic, and shares none of it with the solver.
 
-**Alike** keys are those whose patterns across the strips, leaving strength aside, differ by 2% or less. A key that a blend of others can imitate that closely is flagged too, with those others. Set `--alike` to how precisely the matrix was measured.
+**Alike** keys are those whose patterns across the strips, leaving strength aside, differ by 2% or less. A key that a blend of others can imitate that closely is flagged too, with the blend's main keys (NOTES.md has the limits). Set `--alike` to how precisely the matrix was measured.
 
 ## What's proved, and what's tested
-Proved, for every input:
+Proved, for every job that gets an answer:
+- The check is made on the job's own numbers and the answer's openings, each taken as the shortest decimal that prints it.
 - When the check passes an answer, no move of any one key, of any size and in either direction, reduces the error by more than the tolerance. Every answer goes through that check.
-- The check rejects exactly the keys that break the dual conditions by more than the tolerance, and the strip errors that it works out are exact.
-- Any two patterns that are found to be alike end up in one group.
+- The check rejects exactly the keys that break the dual conditions by more than the tolerance. The verdict begins with "Optimal" if there are none, and otherwise with "NOT OPTIMAL".
+- The answer has every strip, in order, with what it needs. Its ink and its error are the exact ones for the openings, each rounded once to a float.
+- Any two keys whose patterns measure as alike are in one group, under their own numbers. So are any two that the search for blends links.
+- No group is larger than those links make it: however it's cut in two, a linked pair is parted. A group has two or more keys, in order, which all deliver ink, and no key is in two groups.
+- A run that gets to its end prints just the report on the job that was read, with that job's answer and groups. It chooses exit code 0 if the check passed, and otherwise 1.
 
 Checked on every run:
 - No opening is negative. The type that holds an opening has no room for one that is.
 - That the solver reached the optimum. The solver itself isn't proved.
 
 Only tested:
-- The solver, against trying every choice of open keys, and on nearly singular and very large presses.
-- Matching patterns to key numbers, measuring how alike two are, finding blends, and leaving distinct keys unflagged. One test is that any key on which two equally good answers disagree is flagged.
-- Reading the files, converting numbers to and from the check's exact form, and printing the tables, the verdict and the flags. A script checks the built program's output against its input files in exact fractions.
+- That a valid job gets an answer at all.
+- The solver, against trying every choice of open keys, on jobs made from known openings, and on nearly singular and very large presses.
+- Working out a key's pattern, measuring how alike two are, and which keys the search for blends links. The groups are compared with a plain version of the rules, and any key on which two equally good answers disagree has to be flagged.
+- The thresholds for flags and for a shut key, each from just above and just below.
+- Reading the options and the files, and handing the exit code to the system.
+- The report's text, apart from the verdict's first words. Its tables are read back and compared with the answer and the groups, in many units.
+- Stet's own conversions between floats and decimal digits, which the proofs take as given. A script checks the built program's output against its input files in exact fractions.
