@@ -164,3 +164,24 @@ test "two patterns are alike if the distance between them is within the toleranc
 test "two groups stay apart if one is only a lesser part of the other's blend" {
   expect groups_of([[1.0, 0.0], [1.0, 0.1], [0.0, 1.0], [0.0, 1.0]]) == [[0, 1], [2, 3]]
 }
+
+test "a key that a near blend needs is flagged, though it moves under a quarter as far" {
+  // Key 1 is within 1% of key 0 plus 24% of key 2, so a job can have key 2 at 24 or shut.
+  expect groups_of([[1.0, 0.0, 0.0], [1.0, 0.24, 0.01], [0.0, 1.0, 0.0]]) == [[0, 1, 2]]
+}
+
+test "a blend's lesser key is grouped with it, though it has a twin" {
+  // Key 1 at 80 does just what key 0 at 60 and key 2 at 20 do.
+  expect groups_of([[1.0, 0.0], [0.75, 0.25], [0.0, 1.0], [0.0, 1.0]]) == [[0, 1, 2, 3]]
+}
+
+test "a key that's a trace in a blend is grouped with that blend, and not with its neighbor" {
+  // Only key 3 reaches the last strip, so its opening is never in doubt.
+  effects: List<List<Amount>> = [
+    [1.0, 0.0, 0.0],
+    [1.0, 0.0015, 0.0],
+    [0.0, 1.0, 0.0],
+    [0.0, 0.6, 1.0],
+  ]
+  expect groups_of(effects, each(2.0, 10.0)) == [[0, 1, 2]]
+}
