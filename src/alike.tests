@@ -185,3 +185,52 @@ test "a key that's a trace in a blend is grouped with that blend, and not with i
   ]
   expect groups_of(effects, each(2.0, 10.0)) == [[0, 1, 2]]
 }
+
+// Six keys in a row, each with a strip of its own and some overlap with the next key. Key 6 is
+// `main` plus `weight` of `lesser`, and delivers `miss` to a strip that no other key reaches.
+fn effects_with_blend(
+  seed: u32,
+  main: Size,
+  lesser: Size,
+  weight: F64,
+  miss: Amount,
+) -> List<List<Amount>> {
+  var rng = random.new(seed)
+  var effects: List<List<Amount>> = List.filled(6, List.filled(8, 0.0))
+  for key, edit effect in effects {
+    effect[key] = 1.0
+    effect[key + 1] = 0.6 * rng.float()
+  }
+
+  var blend: List<Amount> =
+    List.filled_by(8, at => effects[main][at] + weight * effects[lesser][at])
+  blend[7] = miss
+  effects + [blend]
+}
+
+type RowKey = Int where 0 <= it < 6
+
+test "a group has each key that its blend needs, with their twins, and no others" (
+  seed: u32,
+  main: RowKey,
+  lesser: RowKey,
+) {
+  if main == lesser { return }
+
+  var effects = effects_with_blend(seed, main, lesser, each(0.05, 0.2, 1.0), each(0.0, 0.01))
+  for _ in 0..each(0, 1, 4) { effects.push(effects[lesser]) }
+
+  keys: List<Size> = List.filled_by(effects.size, key => key)
+  expect groups_of(effects) == [keys.filter(key => key == main or key == lesser or key >= 6)]
+}
+
+test "a key that's only a trace in an exact blend is grouped with just that blend" (
+  seed: u32,
+  main: RowKey,
+  lesser: RowKey,
+) {
+  if main == lesser { return }
+
+  effects = effects_with_blend(seed, main, lesser, each(0.002, 0.01), 0.0)
+  expect groups_of(effects, each(0.5, 2.0, 10.0)) == [[min(main, lesser), max(main, lesser), 6]]
+}
