@@ -3,7 +3,6 @@
 ## Open questions about the spec
 - **Can a key open too far?** The spec gives no upper limit, so there's none. A job that needs more ink than the press can give gets an opening that the press can't reach.
 - **Is only a pair of neighbors flagged?** The spec's reason for a flag is an arbitrary split. That also comes about between keys that aren't neighbors, and when one key acts like a blend of several, so those are flagged too.
-- **Must every key of a blend be in one group?** Taken as no, or noise would merge distant groups. So if key 2 is key 1 plus a tenth of key 3, and keys 3 and 4 are twins, all four are flagged, but as two groups, though a little ink can also move between those.
 - **Is "0,5" one number or two?** Two, since commas separate numbers. A decimal comma is usually refused, because the rows or the counts then don't fit. But a one-key matrix written that way is read as two keys.
 - **Can a measured spread be slightly negative?** Taken as no: a key can't remove ink, so a negative number in either file is refused.
 
@@ -18,7 +17,7 @@
 - Flags depend on the spreading matrix alone, so a group is flagged even if this job leaves some or all of its keys shut.
 - Groups that share a key are merged, so the two ends of a long group needn't be like each other.
 - A blend doesn't flag a key whose own part in it is under 0.1% of the ink that's moved, taken as the root of the sum of the moves' squares.
-- A key that a blend imitates is grouped with the blend's main key, and with each that moves at least a quarter as far. A lesser one is flagged only if it can be imitated itself, or counts in another blend.
+- A key that a blend imitates is grouped with enough of the blend's keys to cancel its ink, the larger parts first. What they leave is within the `--alike` share of the ink that's moved, or 0.1% if that's more. So about that little can still move between two groups, or to a key that isn't flagged.
 - A key that delivers no ink stays shut, is marked so, and is in no group.
 - A key whose ink would be under 10⁻¹² of the job's is reported as shut.
 - An answer that fails the check is still printed, with "NOT OPTIMAL" and the keys at fault.

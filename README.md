@@ -39,7 +39,7 @@ The exit code is 0 for an optimal answer, with or without flags, 1 for one that 
 
 **Optimal** means that no move of any one key saves more than 10⁻¹⁸ of the squared error that a blank sheet has. The check uses exact arithmetic, and shares none of it with the solver.
 
-**Alike** keys are those whose patterns across the strips, leaving strength aside, differ by 2% or less. A key that a blend of others can imitate that closely is flagged too, with the blend's main keys (NOTES.md has the limits). Set `--alike` to how precisely the matrix was measured.
+**Alike** keys are those whose patterns across the strips, leaving strength aside, differ by 2% or less. A key that a blend of others can imitate that closely is flagged too, with the keys that the blend needs (NOTES.md has the limits). Set `--alike` to how precisely the matrix was measured.
 
 ## What's proved, and what's tested
 Proved, for every job that gets an answer:
@@ -58,7 +58,7 @@ Checked on every run:
 Only tested:
 - That a valid job gets an answer at all.
 - The solver, against trying every choice of open keys, on jobs made from known openings, and on nearly singular and very large presses.
-- Working out a key's pattern, measuring how alike two are, and which keys the search for blends links. The groups are compared with a plain version of the rules, and any key on which two equally good answers disagree has to be flagged.
+- Working out a key's pattern, measuring how alike two are, and which keys the search for blends links. The groups are compared with a plain version of the rules, a blend that's planted among other keys has to be found exactly, and any key on which two equally good answers disagree has to be flagged.
 - The thresholds for flags and for a shut key, each from just above and just below.
 - Reading the options and the files, and handing the exit code to the system.
 - The report's text, apart from the verdict's first words. Its tables are read back and compared with the answer and the groups, in many units.

@@ -43,10 +43,12 @@ test "a key that acts like a blend of its neighbors is flagged with them" {
     == [[0, 1, 2]]
 }
 
-test "a blend's lesser key is flagged with it if it moves a quarter as far as the main one" {
-  // Key 1 is within 1.5% of key 0 plus some of key 2. Nothing comes within 5% of key 2 itself.
-  expect groups_of([[1.0, 0.0, 0.0], [1.0, 0.251, 0.015], [0.0, 1.0, 0.0]]) == [[0, 1, 2]]
-  expect groups_of([[1.0, 0.0, 0.0], [1.0, 0.249, 0.015], [0.0, 1.0, 0.0]]) == [[0, 1]]
+test "a blend's lesser key is grouped with it if the trade leaves over the tolerance without it" {
+  // Key 1 is key 0 plus some of key 2, which has a twin. The moves of keys 0 and 1 have a length of
+  // about √2.
+  edge = 0.02 * 2.0.sqrt()
+  expect groups_of([[1.0, 0.0], [1.0, 1.01 * edge], [0.0, 1.0], [0.0, 1.0]]) == [[0, 1, 2, 3]]
+  expect groups_of([[1.0, 0.0], [1.0, 0.99 * edge], [0.0, 1.0], [0.0, 1.0]]) == [[0, 1], [2, 3]]
 }
 
 // Key 2 is exactly keys 0 and 1 with a trace of key 3. The moves of that trade have a length of
@@ -159,10 +161,6 @@ test "the groups are those that a plain version of the rules finds" (seed: u32) 
 test "two patterns are alike if the distance between them is within the tolerance" {
   expect are_alike([0.375, 0.0, 0.25], [0.0, 0.5, 0.25], 0.625)
   expect not are_alike([0.375, 0.0, 0.25], [0.0, 0.5, 0.25], 0.624)
-}
-
-test "two groups stay apart if one is only a lesser part of the other's blend" {
-  expect groups_of([[1.0, 0.0], [1.0, 0.1], [0.0, 1.0], [0.0, 1.0]]) == [[0, 1], [2, 3]]
 }
 
 test "a key that a near blend needs is flagged, though it moves under a quarter as far" {

@@ -10,32 +10,62 @@ import ./linear
 // Otherwise the tiny difference between two alike keys, magnified, could stand in for any key.
 const least_share = 0.001
 
-// A key is grouped with those that move at least this share as far as its main partner does.
-const partner_share = 0.25
-
 // Returns pairs of a key and one of the keys that stand in for it. Each pattern has a length of 1.
 pub fn links(patterns: [List<F64>], tolerance: F64) -> List<(Size, Size)> {
   free = best_trades(patterns, damping: tolerance * least_share)
-
-  // Heavier damping chooses the partners. A free trade also uses distant keys to cancel the noise
-  // in the measurements, which would merge groups that have nothing to do with each other.
   damped = best_trades(patterns, damping: tolerance)
 
   var found = List<(Size, Size)>()
   for key in 0..patterns.size {
     is_cost_within_tolerance = free[key][key] >= least_share * least_share
     if not is_cost_within_tolerance { continue }
-    for partner in partners(key, damped[key]) { found.push((key, partner)) }
+
+    moves = moves_of(key, free)
+    ranked = rank_others(key, moves, moves_of(key, damped))
+    for partner in partners(patterns, key, moves, ranked, max(tolerance, least_share)) {
+      found.push((key, partner))
+    }
   }
 
   found
 }
 
-fn partners(key: Size, trade: [F64]) -> List<Size> {
-  keys: List<Size> = List.filled_by(trade.size, each => each)
+// Returns each key's move in the trade that opens `key` by 1.
+fn moves_of(key: Size, trades: [List<F64>]) -> List<F64> {
+  trades[key].map(move => move / trades[key][key])
+}
+
+// Puts first the keys that move far in both trades, since each alone has keys that are no part of
+// the blend. A free trade uses distant twins to cancel the noise in the measurements, and a damped
+// one uses neighbors in place of the large moves that it can't afford.
+fn rank_others(key: Size, free: [F64], damped: [F64]) -> List<Size> {
+  keys: List<Size> = List.filled_by(free.size, each => each)
   others = keys.filter(other => other != key)
-  farthest = others.map(other => trade[other].abs()).max() else return []
-  others.filter(other => trade[other].abs() >= partner_share * farthest)
+  others.sorted_by(other => {
+    // A damped move can be near 0 by chance, which mustn't bury a key that the blend needs.
+    move = free[other].abs()
+    -damped[other].abs().clamp(least_share * move, move)
+  })
+}
+
+// Takes keys from `ranked` until their moves cancel the key's ink, leaving at most `share_left` of
+// the length of the moves.
+fn partners(
+  patterns: [List<F64>],
+  key: Size,
+  moves: [F64],
+  ranked: [Size],
+  share_left: F64,
+) -> List<Size> {
+  var taken = List<Size>(), ink_left = copy patterns[key], squared_moves = 1.0
+  for other in ranked {
+    taken.push(other)
+    linear.subtract_multiple(edit ink_left, -moves[other], patterns[other])
+    squared_moves += moves[other] * moves[other]
+    if linear.length(ink_left) <= share_left * squared_moves.sqrt() { break }
+  }
+
+  taken
 }
 
 // Row k has each key's move in key k's cheapest trade, times (damping / its cost)².

@@ -33,13 +33,33 @@ fn pattern_of(effect: [Amount]) -> List<Amount> {
 // Returns those of `keys` that `key` is like, or that count in a blend which imitates it.
 fn companions(patterns: [List<Amount>], keys: [Size], key: Size, tolerance: F64) -> List<Size> {
   others = keys.filter(other => other != key)
-  is_imitated = cheapest_trade(patterns, key, others, damping: 0.001 * tolerance).cost <= tolerance
-  moves = cheapest_trade(patterns, key, others, damping: tolerance).moves
+  blend = blend_for(patterns, key, others, tolerance)
   others.filter(other => {
     gaps = List.filled_by(patterns[key].size, at => patterns[key][at] - patterns[other][at])
-    gaps.sum(gap => gap * gap).sqrt() <= tolerance
-      or (is_imitated and moves.all(move => 4.0 * moves[other].abs() >= move.abs()))
+    gaps.sum(gap => gap * gap).sqrt() <= tolerance or blend.has(other)
   })
+}
+
+// Returns the keys of the blend that imitates `key`, which is empty if none does.
+fn blend_for(patterns: [List<Amount>], key: Size, others: [Size], tolerance: F64) -> List<Size> {
+  free = cheapest_trade(patterns, key, others, damping: 0.001 * tolerance)
+  if free.cost > tolerance { return [] }
+
+  damped = cheapest_trade(patterns, key, others, damping: tolerance)
+  by_move = others
+    .sorted_by(at => {
+      max(min(free.moves[at].abs(), damped.moves[at].abs()), 0.001 * free.moves[at].abs())
+    })
+    .reversed()
+  imitation = Job { coverage: patterns[key], effects: patterns }
+  for count in 1..=by_move.size {
+    blend = by_move[..count]
+    moves = List.filled_by(patterns.size, at => if blend.has(at) { free.moves[at] } else { 0.0 })
+    share_left = (squared_error(imitation, moves) / (1.0 + moves.sum(move => move * move))).sqrt()
+    if share_left <= tolerance or share_left <= 0.001 { return copy blend }
+  }
+
+  panic("the whole trade is close enough")
 }
 
 data Trade { moves: List<F64>, cost: F64 }
