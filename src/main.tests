@@ -123,6 +123,15 @@ test "bad input gets a message and no answer" with scenarios {
   })
 }
 
+test "--alike can't be finer than the solver can split keys" with scenarios {
+  // Only openings of 50 and 50 match this job, but the error is all but 0 for any other split too.
+  with_files("1 1\n0 1e-7\n", "100 5e-6", () => {
+    expect run_command("press job --alike {each("0.000001", "0.0099")}")
+      == refused("--alike: has to be from 0.01 to 100 (see --help)")
+    expect run_command("press job --alike 0.01").stdout.contains("can't tell keys 1 and 2 apart")
+  })
+}
+
 test "a reader that goes away ends the tool with 141" with scenarios {
   with_files("1", "1", () => {
     process = start_command("press job")
