@@ -3,6 +3,7 @@ import ./job { Amount }
 import ./plain
 import ./plain_groups
 import ./samples { Few, press_job, small_job, squared_error }
+import ./solver
 
 // Takes each key's effect, where the files have each strip's.
 fn groups_of(effects: [List<Amount>], percent: Percent = default_percent) -> List<List<Size>> {
@@ -231,4 +232,24 @@ test "a key that's only a trace in an exact blend is grouped with just that blen
 
   effects = effects_with_blend(seed, main, lesser, each(0.002, 0.01), 0.0)
   expect groups_of(effects, each(0.5, 2.0, 10.0)) == [[min(main, lesser), max(main, lesser), 6]]
+}
+
+// The first strip takes most of the ink, so the split is decided by the gap alone. No key reaches
+// the last strip.
+test "at any tolerance that's accepted, a key is flagged or has the opening that its job needs" (
+  seed: u32,
+) {
+  var rng = random.new(seed)
+  percent = Percent.of(10.0.powi(-each(0..12))) else return
+  gap = percent / 100.0 * (0.5 + 10.0 * rng.float())
+  wanted = [10.0.pow(-4.0 * rng.float()), 1.0]
+  job = Job {
+    coverage: [wanted[0] + wanted[1], gap * wanted[1], each(0.0, 1.0)],
+    effects: [[1.0, 0.0, 0.0], [1.0, gap, 0.0]],
+  }
+
+  groups = find_groups(job, percent)
+  for key, opening in solver.solve(job) {
+    expect groups.any(group => group.has(key)) or (opening - wanted[key]).abs() <= 1e-4
+  }
 }
