@@ -39,7 +39,7 @@ The exit code is 0 for an optimal answer, with or without flags, 1 for one that 
 
 **Optimal** means that no move of any one key saves more than 10⁻¹⁸ of the squared error that a blank sheet has. The check uses exact arithmetic, and shares none of it with the solver.
 
-**Alike** keys are those whose patterns across the strips, leaving strength aside, differ by 2% or less. A key that a blend of others can imitate that closely is flagged too, with the keys that the blend needs (NOTES.md has the limits). Set `--alike` to how precisely the matrix was measured.
+**Alike** keys are those whose patterns across the strips, leaving strength aside, differ by 2% or less. A key that a blend of others can imitate that closely is flagged too, with the keys that the blend needs (NOTES.md has the limits). Set `--alike` to how precisely the matrix was measured, from 0.01 to 100.
 
 ## What's proved, and what's tested
 Proved, for every job that gets an answer:

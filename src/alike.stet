@@ -9,9 +9,10 @@ import ./groups { Link, are_together }
 import ./job { Job }
 import ./linear { WorkingKey }
 
-// How far apart two patterns can be and still count as alike. Much below the least value, rounding
-// would decide the flags.
-pub type Percent = F64 where 0.000001 <= it <= 100.0, "has to be from 0.000001 to 100"
+// How far apart two patterns can be and still count as alike. The solver's split between two keys
+// can be off by its least gain over the square of that distance, so below the least value, an
+// arbitrary split would go unflagged.
+pub type Percent = F64 where 0.01 <= it <= 100.0, "has to be from 0.01 to 100"
 
 pub const default_percent = 2.0
 

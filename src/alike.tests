@@ -23,8 +23,8 @@ test "the tolerance decides how alike is too alike" {
   expect groups_of([[1.0, 0.0], [1.0, 0.019]]) == [[0, 1]]
   expect groups_of([[1.0, 0.0], [1.0, 0.021]]) == []
   expect groups_of([[1.0, 0.0], [1.0, 0.021]], 3.0) == [[0, 1]]
-  expect groups_of([[1.0, 0.0], [1.0, 0.9e-8]], 0.000001) == [[0, 1]]
-  expect groups_of([[1.0, 0.0], [1.0, 1.1e-8]], 0.000001) == []
+  expect groups_of([[1.0, 0.0], [1.0, 0.9e-4]], 0.01) == [[0, 1]]
+  expect groups_of([[1.0, 0.0], [1.0, 1.1e-4]], 0.01) == []
 }
 
 test "a run of alike keys is one group, and separate pairs are separate groups" {
@@ -59,7 +59,7 @@ fn blend_with_trace(share: F64) -> List<List<Amount>> {
 }
 
 test "an exact blend flags a key whose part in it is 0.1% or more, at any tolerance" {
-  percent = each(0.000001, 2.0, 20.0)
+  percent = each(0.01, 2.0, 20.0)
 
   // A wide tolerance lets the blend stop a little short, which makes key 3's part that much larger.
   edge = 0.001 * (1.0 - (percent / 100.0).powi(2)).sqrt()
@@ -74,7 +74,7 @@ fn near_blend(miss: F64) -> List<List<Amount>> {
 }
 
 test "the tolerance decides how close a blend has to come" {
-  percent = each(0.000001, 2.0, 20.0)
+  percent = each(0.01, 2.0, 20.0)
   expect groups_of(near_blend(0.99 * percent / 100.0), percent) == [[0, 1, 2]]
   expect groups_of(near_blend(1.01 * percent / 100.0), percent) == []
 }
