@@ -42,3 +42,8 @@ test "an opening that's too small for a float isn't called optimal" {
 }
 
 expect fit(job_of([[2.0], [1.0]], [1.7e308, 1.7e308])) fails Overflow {}
+
+test "a key whose opening wouldn't fit in a float gives way to a twin whose opening does" {
+  expect fit(job_of([[1e-310, 1.0]], [50.0])).openings == [0.0, 50.0]
+  expect fit(job_of([[1e300, 1.0]], [1e-300])).openings == [0.0, 1e-300]
+}
