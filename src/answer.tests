@@ -1,3 +1,5 @@
+import sim
+import ./job { Amount }
 import ./samples { Few, job_of, press_job, small_job, squared_error }
 
 test "an answer has each strip's ink and error" {
@@ -46,4 +48,20 @@ expect fit(job_of([[2.0], [1.0]], [1.7e308, 1.7e308])) fails Overflow {}
 test "a key whose opening wouldn't fit in a float gives way to a twin whose opening does" {
   expect fit(job_of([[1e-310, 1.0]], [50.0])).openings == [0.0, 50.0]
   expect fit(job_of([[1e300, 1.0]], [1e-300])).openings == [0.0, 1e-300]
+}
+
+test "one more key, however weak or strong, doesn't cost a job its answer if the others cover it" (
+  seed: u32,
+  strips: Few,
+  keys: Few,
+) {
+  (ink, strength) = each((1e3, 1e-310), (1e300, 1e-100), (1e-300, 1e300), (1e-20, 1e300))
+  small = small_job(seed, strips, keys)
+  var job = Job { ..small, coverage: small.coverage.map(amount => amount * ink) }
+
+  // The new key is a twin of one key, or a blend of two.
+  (first, second) = (job.effects[Sim.below(keys)], job.effects[Sim.below(keys)])
+  extra: List<Amount> = List.filled_by(strips, strip => strength * (first[strip] + second[strip]))
+  job.effects.insert(Sim.below(keys + 1), extra)
+  expect fit(job).is_optimal()
 }
