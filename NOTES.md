@@ -21,5 +21,5 @@
 - A key that delivers no ink stays shut, is marked so, and is in no group.
 - A key whose ink would be under 10⁻¹² of the job's is reported as shut.
 - An answer that fails the check is still printed, with "NOT OPTIMAL" and the keys at fault.
-- Numbers are read as 64-bit floats, so digits past about the 15th are rounded, and a positive number under about 10⁻³²⁴ is read as 0. If the answer is too large for one, the job is refused.
+- Numbers are read as 64-bit floats, so digits past about the 15th are rounded, and a positive number under about 10⁻³²⁴ is read as 0. A key whose opening wouldn't fit in one is left shut if the others can do as well. Otherwise an answer that's too large is refused.
 - A line ends at LF, CR LF or a lone CR.

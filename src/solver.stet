@@ -32,13 +32,28 @@ pub fn solve(job: Job) -> List<Amount> {
   var search = Search.new(working.map(each => each.effect.direction), need.direction)
   search.run()
 
-  for at, level in search.levels {
+  // If a key's opening doesn't fit in a float, an equally good answer may do without that key.
+  var levels = copy search.levels
+  loop {
+    position =
+      search.open.find_where(at => not has_opening(levels[at], need, working[at].effect)) else break
+    if not search.do_without(position) { break }
+    levels = search.levels
+  }
+
+  for at, level in levels {
     if level < least_level { continue }
     opening = opening_for(level, need, working[at].effect)
     openings[working[at].key] = Amount.of(opening) else fail Overflow {}
   }
 
   openings
+}
+
+// Whether a float can hold the opening for this level, with all its digits.
+fn has_opening(level: F64, need: linear.Normalized, effect: linear.Normalized) -> Bool {
+  level < least_level
+    or F64.smallest_normal() <= opening_for(level, need, effect) <= F64.max_value()
 }
 
 fn opening_for(level: F64, need: linear.Normalized, effect: linear.Normalized) -> F64 {
@@ -57,7 +72,8 @@ type Search {
   columns: List<List<F64>>,
   target: List<F64>,
   open: List<Size> = [],
-  levels: List<F64>,  // This is 0 for each shut key.
+  levels: List<F64>,          // This is 0 for each shut key.
+  barred: Set<Size> = Set(),  // These keys may not open again.
 }
 
 fn Search.new(take columns: List<List<F64>>, take target: List<F64>) -> Search {
@@ -72,14 +88,28 @@ fn Search.run(edit self) {
   }
 }
 
+// Shuts a key in `open` for good, and searches again. Returns whether the fit is as good as before.
+fn Search.do_without(edit self, position: Size) -> Bool {
+  @barred.add(@open[position])
+  @shut_key(position)
+  @settle()
+  @run()
+  @barred.all(key => @gain(key) <= least_gain)
+}
+
 // Returns the shut key whose opening would reduce the error fastest, if any would.
 fn Search.most_helpful_key(self) -> Size? {
+  gains = List.filled_by(@columns.size, key => if @barred.has(key) { 0.0 } else { @gain(key) })
+  key = try gains.find_max_by(gain => gain)
+  if gains[key] > least_gain { key } else { none }
+}
+
+// Returns how fast opening the key would reduce the error.
+fn Search.gain(self, key: Size) -> F64 {
   // The open keys fit the triangle's rows exactly, so all of the error is in the rows below it.
   // Their own columns are 0 there, so they have no gain.
   below = @open.size
-  gains = @columns.map(column => math.dot(column[below..], @target[below..]))
-  key = try gains.find_max_by(gain => gain)
-  if gains[key] > least_gain { key } else { none }
+  math.dot(@columns[key][below..], @target[below..])
 }
 
 // Moves the levels toward the best fit for the open keys. If one reaches 0 on the way, that key is
