@@ -10,6 +10,9 @@ pub type Precision = rounded | full
 const significant_digits = 6
 
 pub fn render(job: Job, answer: Answer, alike_groups: [List<Size>], precision: Precision) -> Text {
+  // The report has the verdict on this answer.
+  claim result.contains(verdict(answer))
+
   keys = key_table(job, answer, alike_groups, precision)
   var text = "{keys}\n{strip_table(answer, precision)}\n{verdict(answer)}"
   for at, group in alike_groups {
