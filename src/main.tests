@@ -25,6 +25,19 @@ test "prints the openings, each strip's error and the verdict" with scenarios {
   })
 }
 
+const example_press: Str = embed "../examples/press.txt"
+const example_job: Str = embed "../examples/job.txt"
+const readme: Str = embed "../README.md"
+
+test "the example prints what README.md says it does" with scenarios {
+  with_files(example_press, example_job, () => {
+    ran = run_command("press job")
+    indented = ran.stdout.lines().map(line => if line.is_empty() { "" } else { "    {line}" })
+    expect ran.exit_code == 0
+    expect readme.contains("That prints:\n\n{indented.join("\n")}\n\n## ")
+  })
+}
+
 test "alike keys are flagged together, even the one that ends up shut" with scenarios {
   expected = """
     Key  Opening
