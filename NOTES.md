@@ -1,9 +1,9 @@
 # Notes
 
 ## Open questions about the spec
-- **Can a key open too far?** The spec gives no upper limit, so there's none. A job that needs more ink than the press can give gets an opening that the press can't reach.
+- **Can a key open too far?** The spec gives no upper limit, so there's none. A job that needs more ink than the press can give gets an opening that the press can't reach. So does a blocked key that's measured as 0.0001 and not 0: it opens to 500000 for a strip that needs 50, with no warning. Among alike keys, a feeble one may be opened in place of a strong one. The alternative is a stated full opening, and a warning above it.
 - **Is only a pair of neighbors flagged?** The spec's reason for a flag is an arbitrary split. That also comes about between keys that aren't neighbors, and when one key acts like a blend of several, so those are flagged too.
-- **Is "0,5" one number or two?** Two, since commas separate numbers. A decimal comma is usually refused, because the rows or the counts then don't fit. But a one-key matrix written that way is read as two keys.
+- **Is "0,5" one number or two?** Two, since commas separate numbers. A decimal comma is usually refused, because the rows or the counts then don't fit. But a one-key matrix written that way is read as two keys, and the row "0,8, 0,2" as four, and both get an answer. The alternative is to refuse a comma between two digits, which would also refuse ordinary CSV.
 - **Can a measured spread be slightly negative?** Taken as no: a key can't remove ink, so a negative number in either file is refused.
 
 ## Rules that must always hold

@@ -35,7 +35,7 @@ That prints:
 - A strip's error is the ink that it gets minus the ink that it needs.
 - Numbers are rounded to about six digits. The check is made before that, on the openings that `--full` prints.
 
-The exit code is 0 for an optimal answer, with or without flags, 1 for one that failed the check, 2 for bad input and 3 if the output was lost. A press of 64 keys takes about 10 ms, and 1,000 keys by 1,000 strips take about 3 s.
+The exit code is 0 for an optimal answer, with or without flags, 1 for one that failed the check, 2 for bad input and 3 if the output was lost. A closed pipe ends it with 141. A press of 64 keys takes about 10 ms, and 1,000 keys by 1,000 strips take about 3 s.
 
 **Optimal** means that no move of any one key saves more than 10⁻¹⁸ of the squared error that a blank sheet has. The check uses exact arithmetic, and shares none of it with the solver.
 
@@ -45,7 +45,7 @@ The exit code is 0 for an optimal answer, with or without flags, 1 for one that 
 Proved, for every job that gets an answer:
 - The check is made on the job's own numbers and the answer's openings, each taken as the shortest decimal that prints it.
 - When the check passes an answer, no move of any one key, of any size and in either direction, reduces the error by more than the tolerance. Every answer goes through that check.
-- The check rejects exactly the keys that break the dual conditions by more than the tolerance. The verdict begins with "Optimal" if there are none, and otherwise with "NOT OPTIMAL".
+- The check rejects exactly the keys that break the dual conditions by more than the tolerance. The report has a verdict that begins with "Optimal" if there are none, and otherwise with "NOT OPTIMAL".
 - The answer has every strip, in order, with what it needs. Its ink and its error are the exact ones for the openings, each rounded once to a float.
 - Any two keys whose patterns measure as alike are in one group, under their own numbers. So are any two that the search for blends links.
 - No group is larger than those links make it: however it's cut in two, a linked pair is parted. A group has two or more keys, in order, which all deliver ink, and no key is in two groups.
@@ -57,7 +57,7 @@ Checked on every run:
 
 Only tested:
 - That a valid job gets an answer at all.
-- The solver, against trying every choice of open keys, on jobs made from known openings, and on nearly singular and very large presses.
+- The solver, against trying every choice of open keys, on jobs made from known openings, and on nearly singular and very large presses. The check passes almost any split between two nearly equal keys, so it's only tested that keys which aren't flagged get the right one.
 - Working out a key's pattern, measuring how alike two are, and which keys the search for blends links. The groups are compared with a plain version of the rules, a blend that's planted among other keys has to be found exactly, and any key on which two equally good answers disagree has to be flagged.
 - The thresholds for flags and for a shut key, each from just above and just below.
 - Reading the options and the files, and handing the exit code to the system.
