@@ -174,6 +174,12 @@ test "a blend's lesser key is grouped with it, though it has a twin" {
   expect groups_of([[1.0, 0.0], [0.75, 0.25], [0.0, 1.0], [0.0, 1.0]]) == [[0, 1, 2, 3]]
 }
 
+test "a near blend is one group, though its keys have exact twins" {
+  main: List<Amount> = [1.0, 0.0, 0.0]
+  blend: List<Amount> = [1.0, 0.24, 0.01]
+  expect groups_of([main, main, blend, blend, [0.0, 1.0, 0.0]]) == [[0, 1, 2, 3, 4]]
+}
+
 test "a key that's a trace in a blend is grouped with that blend, and not with its neighbor" {
   // Only key 3 reaches the last strip, so its opening is never in doubt.
   effects: List<List<Amount>> = [
