@@ -229,6 +229,22 @@ test "a group has each key that its blend needs, with their twins, and no others
   expect groups_of(effects) == [keys.filter(key => key == main or key == lesser or key >= 6)]
 }
 
+test "twins of any of a blend's keys join its group, and don't part it" (
+  seed: u32,
+  main: RowKey,
+  lesser: RowKey,
+) {
+  if main == lesser { return }
+
+  var effects = effects_with_blend(seed, main, lesser, each(0.1, 0.3, 1.0), each(0.0, 0.01))
+  for key in [Int(main), Int(lesser), 6] {
+    for _ in 0..each(0, 1, 2) { effects.push(effects[key]) }
+  }
+
+  keys: List<Size> = List.filled_by(effects.size, key => key)
+  expect groups_of(effects) == [keys.filter(key => key == main or key == lesser or key >= 6)]
+}
+
 test "a key that's only a trace in an exact blend is grouped with just that blend" (
   seed: u32,
   main: RowKey,
