@@ -20,10 +20,17 @@ pub fn links(patterns: [List<F64>], tolerance: F64) -> List<(Size, Size)> {
     is_cost_within_tolerance = free[key][key] >= least_share * least_share
     if not is_cost_within_tolerance { continue }
 
-    moves = moves_of(key, free)
-    ranked = rank_others(key, moves, moves_of(key, damped))
-    for partner in partners(patterns, key, moves, ranked, max(tolerance, least_share)) {
-      found.push((key, partner))
+    // A free trade uses only the closest stand-ins, so an exact twin would hide a near blend. The
+    // damped one shares the moves among them all, and counts too if it's close enough.
+    var trades: List<List<F64>> = [moves_of(key, free)]
+    damped_moves = moves_of(key, damped)
+    if ink_left_by(damped_moves, patterns) <= tolerance { trades.push(damped_moves) }
+
+    for moves in trades {
+      ranked = rank_others(key, moves, damped_moves)
+      for partner in partners(patterns, key, moves, ranked, max(tolerance, least_share)) {
+        found.push((key, partner))
+      }
     }
   }
 
@@ -35,15 +42,21 @@ fn moves_of(key: Size, trades: [List<F64>]) -> List<F64> {
   trades[key].map(move => move / trades[key][key])
 }
 
-// Puts first the keys that move far in both trades, since each alone has keys that are no part of
-// the blend. A free trade uses distant twins to cancel the noise in the measurements, and a damped
-// one uses neighbors in place of the large moves that it can't afford.
-fn rank_others(key: Size, free: [F64], damped: [F64]) -> List<Size> {
-  keys: List<Size> = List.filled_by(free.size, each => each)
+fn ink_left_by(moves: [F64], patterns: [List<F64>]) -> F64 {
+  var ink = List.filled(patterns[0].size, 0.0)
+  for key, move in moves { linear.subtract_multiple(edit ink, -move, patterns[key]) }
+  linear.length(ink)
+}
+
+// Puts first the keys that move far both in `moves` and in the damped trade. Either alone can have
+// keys that are no part of the blend: a free trade uses distant twins to cancel the noise in the
+// measurements, and a damped one uses neighbors in place of large moves that it can't afford.
+fn rank_others(key: Size, moves: [F64], damped: [F64]) -> List<Size> {
+  keys: List<Size> = List.filled_by(moves.size, each => each)
   others = keys.filter(other => other != key)
   others.sorted_by(other => {
     // A damped move can be near 0 by chance, which mustn't bury a key that the blend needs.
-    move = free[other].abs()
+    move = moves[other].abs()
     -damped[other].abs().clamp(least_share * move, move)
   })
 }

@@ -46,15 +46,28 @@ fn blend_for(patterns: [List<Amount>], key: Size, others: [Size], tolerance: F64
   if free.cost > tolerance { return [] }
 
   damped = cheapest_trade(patterns, key, others, damping: tolerance)
+  imitation = Job { coverage: patterns[key], effects: patterns }
+  blend = keys_needed(imitation, others, free, damped, tolerance)
+  if squared_error(imitation, damped.moves).sqrt() > tolerance { return blend }
+  blend + keys_needed(imitation, others, damped, damped, tolerance)
+}
+
+fn keys_needed(
+  imitation: Job,
+  others: [Size],
+  trade: Trade,
+  damped: Trade,
+  tolerance: F64,
+) -> List<Size> {
   by_move = others
     .sorted_by(at => {
-      max(min(free.moves[at].abs(), damped.moves[at].abs()), 0.001 * free.moves[at].abs())
+      max(min(trade.moves[at].abs(), damped.moves[at].abs()), 0.001 * trade.moves[at].abs())
     })
     .reversed()
-  imitation = Job { coverage: patterns[key], effects: patterns }
   for count in 1..=by_move.size {
     blend = by_move[..count]
-    moves = List.filled_by(patterns.size, at => if blend.has(at) { free.moves[at] } else { 0.0 })
+    moves =
+      List.filled_by(trade.moves.size, at => if blend.has(at) { trade.moves[at] } else { 0.0 })
     share_left = (squared_error(imitation, moves) / (1.0 + moves.sum(move => move * move))).sqrt()
     if share_left <= tolerance or share_left <= 0.001 { return copy blend }
   }
