@@ -4,9 +4,20 @@
 // A coverage, an entry of the spreading matrix or an opening.
 pub type Amount = F64 where 0.0 <= it <= F64.max_value()
 
+pub type Limit = F64 where 0.0 < it <= F64.max_value(), "has to be a finite number above 0"
+
+// What the press can reach, in the units of the openings.
+pub data Limits {
+  max: Limit? = none,   // No key opens further than this.
+  step: Limit? = none,  // Neighboring keys differ by no more than this.
+}
+
+pub fn Limits.has_any(self) -> Bool { @max is not none or @step is not none }
+
 pub data Job {
   coverage: List<Amount>,       // What each strip needs.
   effects: List<List<Amount>>,  // For each key, what an opening of 1 delivers to each strip.
+  limits: Limits = Limits {},
 } where every effect in effects { effect.size == coverage.size }
 
 test "an amount can't be negative, however slightly, or anything but finite" {
