@@ -67,7 +67,7 @@ fn is_settled(
   slope.mul(slope).mul_int(tolerance_parts).compare(dot(effect, effect).mul(blank_error)) <= 0
 }
 
-fn dot(a: [Integer], b: [Integer]) -> Integer {
+pub fn dot(a: [Integer], b: [Integer]) -> Integer {
   require a.size == b.size
   claim result.value() == optimality.dot(values(a), values(b), a.size)
 

@@ -1,15 +1,17 @@
 // Turns a job and its openings into whole numbers, so that the check has no rounding or overflow.
 // A float stands for the shortest decimal that prints it, so 0.1 is exactly a tenth.
 import big { Integer }
-import ./job { Amount, Job }
+import ./job { Amount, Job, Limit, Limits }
 
-// Effects and openings are counted in units of 10^-places. Coverage, like any other amount of ink,
-// is counted in units of their product, 10^-2*places.
+// Effects, openings and limits are counted in units of 10^-places. Coverage, like any other amount
+// of ink, is counted in units of an effect times an opening, 10^-2*places.
 pub data Sheet {
   places: Size,
   coverage: List<Integer>,
   effects: List<List<Integer>>,
   openings: List<Integer>,
+  max: Integer?,
+  step: Integer?,
 } where openings.size == effects.size, every effect in effects { effect.size == coverage.size }
 
 // Whether the sheet has exactly the job's numbers and these openings, each in its place.
@@ -18,6 +20,13 @@ pub spec fn Sheet.holds(self, job: Job, openings: [Amount]) -> Bool {
     and are_in_units(@openings, openings, @places)
     and @effects.size == job.effects.size
     and every key, effect in job.effects { are_in_units(@effects[key], effect, @places) }
+    and is_limit_in_units(@max, job.limits.max, @places)
+    and is_limit_in_units(@step, job.limits.step, @places)
+}
+
+spec fn is_limit_in_units(count: Integer?, limit: Limit?, places: Int) -> Bool {
+  amount = limit else return count is none
+  count is some(units) and is_in_units(units.value(), amount, places)
 }
 
 spec fn are_in_units(counts: [Integer], amounts: [Amount], places: Int) -> Bool {
@@ -47,11 +56,16 @@ pub fn sheet_of(job: Job, openings: [Amount]) -> Sheet {
     places = max(places, places_needed(effect))
   }
 
+  if job.limits.max is some(most) { places = max(places, places_needed([most])) }
+  if job.limits.step is some(step) { places = max(places, places_needed([step])) }
+
   Sheet {
     places,
     coverage: all_in_units(job.coverage, 2 * places),
     effects: job.effects.map(effect => all_in_units(effect, places)),
     openings: all_in_units(openings, places),
+    max: job.limits.max.map(most => in_units(most, places)),
+    step: job.limits.step.map(step => in_units(step, places)),
   }
 }
 
@@ -105,6 +119,14 @@ fn decimal(amount: Amount) -> (Int, Int) {
 test "all of a sheet's numbers are on one scale" {
   sheet = sheet_of(Job { coverage: [300.0, 0.0], effects: [[0.1, 2.0]] }, [1.25])
   expect "{sheet.coverage} {sheet.effects} {sheet.openings}" == "[3000000, 0] [[10, 200]] [125]"
+}
+
+test "a limit with more places than the job sets the scale" {
+  job = Job { coverage: [3.0], effects: [[1.0]], limits: Limits { max: 2.5, step: 0.125 } }
+  sheet = sheet_of(job, [2.0])
+  expect sheet.max is some(most)
+    and sheet.step is some(step)
+    and "{sheet.openings} {most} {step}" == "[2000] 2500 125"
 }
 
 test "an amount of ink reads back unchanged" (bits: u64, other_bits: u64) {

@@ -1,6 +1,6 @@
 // Jobs for the tests.
 import random
-import ./job { Amount, Job }
+import ./job { Amount, Job, Limits }
 
 // Each row has what every key delivers to one strip.
 pub fn job_of(rows: [List<Amount>], coverage: [Amount]) -> Job {
@@ -14,6 +14,24 @@ pub fn small_job(seed: u32, strips: Few, keys: Few) -> Job {
   var rng = random.new(seed)
   effects: List<List<Amount>> = List.filled_by(keys, _ => small_amounts(edit rng, strips, 3))
   Job { coverage: small_amounts(edit rng, strips, 10), effects }
+}
+
+// One limit or both, in whole numbers, so that several often stop the same key at once.
+pub fn small_limits(seed: u32) -> Limits {
+  var rng = random.new(~seed)
+  (most, step) = (F64(1 + rng.below(6)), F64(1 + rng.below(2)))
+  each(Limits { max: most }, Limits { step }, Limits { max: most, step })
+}
+
+// This goes by floats, and allows them to be over a limit by `slack`.
+pub fn are_within(limits: Limits, openings: [F64], slack: F64 = 0.0) -> Bool {
+  (most, step) = (limits.max else F64.infinity(), limits.step else F64.infinity())
+  for key, opening in openings {
+    if not (-slack <= opening <= most + slack) { return false }
+    if key > 0 and (opening - openings[key - 1]).abs() > step + slack { return false }
+  }
+
+  true
 }
 
 fn small_amounts(edit rng: random.Rng, count: Size, limit: Int) -> List<Amount> {

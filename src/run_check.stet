@@ -1,0 +1,136 @@
+// The check for a job with limits. Keys that hold each other at the step limit may only be able to
+// move together, so it tries every run of neighbors. Like the check of single keys, it's exact, and
+// shares no code with the solver.
+import big { Integer }
+import ./check { dot }
+import ./exact { Sheet }
+
+// A run passes if moving it would save no more than one part in this many of the squared error that
+// a blank sheet has. That's looser than for a job without limits. The error is flat around a free
+// optimum, but it slopes at a limit, so there a float's last digit is worth about 10^-16.
+const tolerance_parts = 1_000_000_000_000
+
+pub fn is_within_limits(sheet: Sheet) -> Bool {
+  for key, opening in sheet.openings {
+    if opening.sign() < 0 { return false }
+    if sheet.max is some(most) and opening.compare(most) > 0 { return false }
+    if key > 0 and sheet.step is some(step) {
+      if opening.sub(sheet.openings[key - 1]).abs().compare(step) > 0 { return false }
+    }
+  }
+
+  true
+}
+
+// Returns the first and last keys of a run that could be moved to reduce the error, and has no
+// shorter such run inside it. The openings are optimal if there's none.
+pub fn improvable_run(sheet: Sheet) -> (Size, Size)? {
+  require every effect in sheet.effects {
+    every amount in effect { amount.sign() >= 0 }
+  }
+
+  errors = check.strip_errors(sheet)
+  blank_error = dot(sheet.coverage, sheet.coverage)
+  keys = List.filled_by(sheet.openings.size, key => single_key(sheet, errors, key))
+  for last in 0..keys.size {
+    var run = copy keys[last]
+    loop {
+      if can_improve(sheet, run, blank_error) { return (run.first, last) }
+      if run.first == 0 { break }
+      run = joined(keys[run.first - 1], run)
+    }
+  }
+
+  none
+}
+
+// Moving a run by t adds 2 * t * slope + t² * curvature to the squared error.
+data Run {
+  first: Size,
+  last: Size,
+  lowest: Integer,
+  highest: Integer,
+  slope: Integer,
+  least_curvature: Integer,  // This leaves out the keys' overlap, which can only add to it.
+}
+
+fn single_key(sheet: Sheet, errors: [Integer], key: Size) -> Run {
+  Run {
+    first: key,
+    last: key,
+    lowest: sheet.openings[key],
+    highest: sheet.openings[key],
+    slope: dot(sheet.effects[key], errors),
+    least_curvature: dot(sheet.effects[key], sheet.effects[key]),
+  }
+}
+
+fn joined(left: Run, right: Run) -> Run {
+  Run {
+    first: left.first,
+    last: right.last,
+    lowest: if left.lowest.compare(right.lowest) < 0 { left.lowest } else { right.lowest },
+    highest: if left.highest.compare(right.highest) > 0 { left.highest } else { right.highest },
+    slope: left.slope.add(right.slope),
+    least_curvature: left.least_curvature.add(right.least_curvature),
+  }
+}
+
+fn can_improve(sheet: Sheet, run: Run, blank_error: Integer) -> Bool {
+  (pull, room) = (run.slope.abs(), room_to_move(sheet, run, is_up: run.slope.sign() < 0))
+
+  // The true curvature takes a pass over the run's whole matrix, so it's kept for a run in doubt.
+  saves_too_much(pull, run.least_curvature, room, blank_error)
+    and saves_too_much(pull, curvature_of(sheet, run), room, blank_error)
+}
+
+// Returns how far the limits let the run move, or none if nothing stops it.
+fn room_to_move(sheet: Sheet, run: Run, is_up: Bool) -> Integer? {
+  var room: Integer? = if is_up { sheet.max.map(most => most.sub(run.highest)) } else { run.lowest }
+  step = sheet.step else return room
+  if run.first > 0 {
+    room = lesser(
+      room,
+      room_beside(sheet.openings[run.first], sheet.openings[run.first - 1], step, is_up),
+    )
+  }
+
+  if run.last + 1 < sheet.openings.size {
+    room =
+      lesser(room, room_beside(sheet.openings[run.last], sheet.openings[run.last + 1], step, is_up))
+  }
+
+  room
+}
+
+fn room_beside(opening: Integer, neighbor: Integer, step: Integer, is_up: Bool) -> Integer {
+  step.add(if is_up { neighbor.sub(opening) } else { opening.sub(neighbor) })
+}
+
+fn lesser(room: Integer?, other: Integer) -> Integer {
+  if room is some(known) and known.compare(other) < 0 { known } else { other }
+}
+
+// Whether the best move downhill, of no more than `room`, saves more than the tolerance.
+fn saves_too_much(pull: Integer, curvature: Integer, room: Integer?, blank_error: Integer) -> Bool {
+  // The error is least after a move of pull / curvature, unless the limits stop the run first.
+  if room is some(move) and move.mul(curvature).compare(pull) < 0 {
+    saving = move.mul(pull.mul_int(2).sub(move.mul(curvature)))
+    return saving.mul_int(tolerance_parts).compare(blank_error) > 0
+  }
+
+  pull.mul(pull).mul_int(tolerance_parts).compare(curvature.mul(blank_error)) > 0
+}
+
+fn curvature_of(sheet: Sheet, run: Run) -> Integer {
+  effect =
+    List.filled_by(sheet.coverage.size, strip => effect_on(sheet, strip, run.first, run.last + 1))
+  dot(effect, effect)
+}
+
+// Returns what the keys in `first..end` deliver to a strip, with each at an opening of 1.
+fn effect_on(sheet: Sheet, strip: Size, first: Size, end: Size) -> Integer {
+  var total = Integer.from_int(0)
+  for key in first..end { total = total.add(sheet.effects[key][strip]) }
+  total
+}
