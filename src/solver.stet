@@ -165,21 +165,10 @@ fn Search.shut_key(edit self, position: Size) {
   for at in position..@open.size { @clear_below(@open[at], row: at, end: at + 2) }
 }
 
-// Applies the Householder reflection of rows `row..end` that clears the key's column below `row`.
+// Applies the reflection of rows `row..end` that clears the key's column below `row`.
 fn Search.clear_below(edit self, key: Size, row: Size, end: Size) {
-  var normal = copy @columns[key][row..end]
-  diagonal = -linear.length(normal).copysign(normal[0])
-  normal[0] -= diagonal
-  scale = 2.0 / math.dot(normal, normal)
-
-  for edit column in @columns { reflect(edit column[row..end], normal, scale) }
-  reflect(edit @target[row..end], normal, scale)
-
-  // Replace the rounding noise with exact zeros.
-  @columns[key][row] = diagonal
-  for below in row + 1..end { @columns[key][below] = 0.0 }
-}
-
-fn reflect(edit vector: [F64], normal: [F64], scale: F64) {
-  linear.subtract_multiple(edit vector, scale * math.dot(vector, normal), normal)
+  reflection = linear.Reflection.clearing(@columns[key], row, end)
+  for edit column in @columns { reflection.apply(edit column) }
+  reflection.apply(edit @target)
+  reflection.make_exact(edit @columns[key])
 }
