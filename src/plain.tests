@@ -1,5 +1,5 @@
 // A slow, obvious solver, which the tests compare with. It shares no code with the real one.
-import ./job { Amount, Job }
+import ./job { Job }
 import ./samples { squared_error }
 
 // Tries every choice of open keys, and returns all the answers that tie for the least error.
@@ -20,27 +20,32 @@ pub fn best_answers(job: Job) -> List<List<F64>> {
   answers.filter(openings => squared_error(job, openings) <= least + 1e-11)
 }
 
-// Solves the normal equations for these keys by Gauss-Jordan elimination, with the others shut.
-// Returns none if there's no single answer.
+// Fits these keys, with the others shut. Returns none if there's no single answer.
 pub fn plain_fit(job: Job, keys: [Size]) -> List<F64>? {
-  var rows = keys.map(key => {
-    keys.map(other => plain_dot(job.effects[key], job.effects[other]))
-      + [plain_dot(job.effects[key], job.coverage)]
+  effects: List<List<F64>> = keys.map(key => job.effects[key].map(amount => amount))
+  fit = try least_squares(effects, job.coverage.map(amount => amount))
+  var openings = List.filled(job.effects.size, 0.0)
+  for at, key in keys { openings[key] = fit[at] }
+  openings
+}
+
+// Solves the normal equations by Gauss-Jordan elimination.
+pub fn least_squares(effects: [List<F64>], target: [F64]) -> List<F64>? {
+  var rows = effects.map(effect => {
+    effects.map(other => plain_dot(effect, other)) + [plain_dot(effect, target)]
   })
 
-  for at in 0..keys.size {
+  for at in 0..effects.size {
     if rows[at][at] < 1e-9 { return none }
     pivot = rows[at].map(x => x / rows[at][at])
     rows = rows.map(row => List.filled_by(row.size, i => row[i] - row[at] * pivot[i]))
     rows[at] = pivot
   }
 
-  var openings = List.filled(job.effects.size, 0.0)
-  for at, key in keys { openings[key] = rows[at][keys.size] }
-  openings
+  rows.map(row => row[effects.size])
 }
 
-fn plain_dot(a: [Amount], b: [Amount]) -> F64 {
+fn plain_dot(a: [F64], b: [F64]) -> F64 {
   var total = 0.0
   for i, x in a { total += x * b[i] }
   total

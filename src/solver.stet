@@ -8,14 +8,14 @@ import ./linear
 
 // A shut key is only opened if its gain is above rounding noise. A key that the open ones can
 // already imitate has no such gain, so this also keeps the triangular system solvable.
-const least_gain = 1e-13
+pub const least_gain = 1e-13
 
 // A level below this is rounding noise, and the key is reported as shut.
-const least_level = 1e-12
+pub const least_level = 1e-12
 
 // The method ends by itself in exact arithmetic, usually within two rounds a key. This only stops
 // a cycle that rounding might cause.
-const max_rounds_per_key = 100
+pub const max_rounds_per_key = 100
 
 // An opening, or the ink that it delivers, is too large for a float.
 pub data Overflow {}

@@ -1,0 +1,328 @@
+// The active-set method again, for a job with limits.
+//
+// Two neighbors that are a whole step apart can be tied, and a stretch of tied keys is a block,
+// which moves as one. A block can be held, with one of its keys shut or at the maximum. The free
+// blocks are solved for, and one that meets a limit on the way is tied or held there. Then the tie
+// or hold that costs most is released, until none costs anything.
+import math
+import ./blade
+import ./job { Amount, Job, Limits }
+import ./linear
+import ./solver { Overflow, least_gain, least_level, max_rounds_per_key }
+
+// Proposes an opening for each key. Nothing here says that they're optimal.
+pub fn solve(job: Job) -> List<Amount> {
+  if unlimited_answer(job) is some(openings) and blade.allows(job.limits, openings) {
+    return openings
+  }
+
+  var search = Search.new(job)
+  search.run()
+  blade.set(search.proposal(), job.limits)
+}
+
+// An answer that's too large without the limits may still fit within them.
+fn unlimited_answer(job: Job) -> List<Amount>? {
+  solver.solve(job) catch _ { return none }
+}
+
+type Hold = shut | at_max
+
+// How a key stands to its left neighbor, and how many steps above it that is.
+table Tie | steps: F64 {
+  loose   | 0.0
+  above   | 1.0
+  below   | -1.0
+}
+
+// An amount of ink on each strip, as `entries * 2^exponent`. Keys of any strengths can then be
+// added up, with no overflow.
+data Ink { entries: List<F64>, exponent: Int }
+
+fn Ink.of(amounts: [Amount]) -> Ink {
+  peak = amounts.max() else 0.0
+  exponent = if peak == 0.0 { no_ink_exponent } else { peak.frexp().1 }
+  Ink { entries: amounts.map(amount => amount.ldexp(-exponent)), exponent }
+}
+
+// This is below any float's, so a key that delivers nothing is never the strongest.
+const no_ink_exponent = -2000
+
+data Key {
+  effect: Ink,
+  length: F64,  // The length of the effect's entries.
+  opening: F64 = 0.0,
+  tie: Tie = :loose,
+  hold: Hold? = :shut,
+}
+
+// The keys in `first..end`.
+data Run { first: Size, end: Size }
+
+data FreeBlock { run: Run, effect: Ink }
+
+// A change to a key's hold, or to its tie with its left neighbor.
+type Change = hold(key: Size, hold: Hold?) | tie(key: Size, tie: Tie)
+
+// As in the solver without limits, all of the ink is reflected together, so that the effects in
+// `free` form an upper triangle.
+type Search {
+  limits: Limits,
+  keys: List<Key>,
+  need: Ink,
+  need_length: F64,
+  free: List<FreeBlock> = [],
+}
+
+fn Search.new(job: Job) -> Search {
+  keys = job.effects.map(amounts => {
+    effect = Ink.of(amounts)
+    Key { length: linear.length(effect.entries), effect }
+  })
+
+  need = Ink.of(job.coverage)
+  Search { limits: job.limits, keys, need_length: linear.length(need.entries), need }
+}
+
+fn Search.run(edit self) {
+  for _ in 0..max_rounds_per_key * @keys.size {
+    release = @most_helpful_release() else return
+    @apply(release)
+    @settle()
+  }
+}
+
+// Returns the openings, with none for each key that has next to no ink and no use for more.
+fn Search.proposal(self) -> List<Amount?> {
+  var openings = List<Amount?>()
+  gains = @gains()
+  for at, key in @keys {
+    wants_more = gains[at] > least_gain * key.length * @need_length
+    if wants_more and key.hold == :at_max and @limits.max is none { fail Overflow {} }
+
+    opening = Amount.of(max(key.opening, 0.0)) else fail Overflow {}
+    has_ink = @level(key) * key.length >= least_level * @need_length
+    openings.push(if has_ink or wants_more { opening } else { none })
+  }
+
+  openings
+}
+
+// Returns what the entries of the key's effect are multiplied by, on the scale of the need's.
+fn Search.level(self, key: Key) -> F64 { key.opening.ldexp(key.effect.exponent - @need.exponent) }
+
+// Returns the ink that's still needed, in rows `from..end`.
+fn Search.shortfall(self, from: Size, end: Size) -> List<F64> {
+  var shortfall = copy @need.entries[from..end]
+  for key in @keys {
+    if key.opening == 0.0 { continue }
+    linear.subtract_multiple(edit shortfall, @level(key), key.effect.entries[from..end])
+  }
+
+  shortfall
+}
+
+// Returns how fast opening each key would reduce the error. The free blocks fit the triangle's rows
+// exactly, so all of the error is in the rows below it.
+fn Search.gains(self) -> List<F64> {
+  shortfall = @shortfall(@free.size, @need.entries.size)
+  @keys.map(key => math.dot(key.effect.entries[@free.size..], shortfall))
+}
+
+// Returns the tie or hold whose release would reduce the error fastest, if any would.
+fn Search.most_helpful_release(self) -> Change? {
+  gains = @gains()
+  var options = List<(Change, Bool, F64)>(), first: Size = 0
+  while first < @keys.size {
+    block = @block_at(first)
+    for (release, run, way) in @releases(block) {
+      exponent = @keys[@strongest(run)].effect.exponent
+      var gain = 0.0, length = 0.0
+      for at in run.first..run.end {
+        weight = 1.0.ldexp(@keys[at].effect.exponent - exponent)
+        gain += way * weight * gains[at]
+        length += weight * @keys[at].length
+      }
+
+      // A run whose opening would be too small for a float waits, in case the others can do as
+      // well.
+      fits = 1.0.ldexp(@need.exponent - exponent) >= F64.smallest_normal()
+      if gain > least_gain * length * @need_length { options.push((release, fits, gain / length)) }
+    }
+
+    first = block.end
+  }
+
+  options.max_by(option => (option.1, option.2))?.0
+}
+
+// Returns each release in the block, with the run that could then move, and 1 if that's up or -1 if
+// it's down. The anchor's side of a tie stays where it is.
+fn Search.releases(self, block: Run) -> List<(Change, Run, F64)> {
+  var releases = List<(Change, Run, F64)>()
+  anchor = @anchor(block)
+  if @keys[anchor].hold is some(hold) {
+    releases.push((:hold(anchor, none), block, if hold == :shut { 1.0 } else { -1.0 }))
+  }
+
+  for at in block.first + 1..block.end {
+    steps = @keys[at].tie.steps
+    releases.push(
+      if at <= anchor {
+        (:tie(at, :loose), Run { first: block.first, end: at }, steps)
+      } else {
+        (:tie(at, :loose), Run { first: at, end: block.end }, -steps)
+      }
+    )
+  }
+
+  releases
+}
+
+// Moves the free blocks toward their best fit. Each limit that's met on the way becomes a tie or a
+// hold, and the blocks that are left are solved for again.
+fn Search.settle(edit self) {
+  loop {
+    moves = @best_moves()
+    stop = @stops(moves).min_by(each => (each.fraction, each.room)) else {
+      @move(moves, 1.0)
+      return
+    }
+
+    // A feeble key's move can be infinite, and then the change alone takes it to its limit.
+    if stop.fraction > 0.0 { @move(moves, stop.fraction) }
+    @apply(stop.change)
+  }
+}
+
+// Returns how far each key is from the free blocks' least-squares fit.
+fn Search.best_moves(self) -> List<F64> {
+  var moves = List.filled(@keys.size, 0.0), rest = @shortfall(0, @free.size)
+  for at, block in reverse @free {
+    level = rest[at] / block.effect.entries[at]
+    linear.subtract_multiple(edit rest[..at], level, block.effect.entries[..at])
+    move = level.ldexp(@need.exponent - block.effect.exponent)
+    for key in block.run.first..block.run.end { moves[key] = move }
+  }
+
+  moves
+}
+
+// A limit that's `room` away, and is met after a fraction of the moves.
+data Stop { change: Change, room: F64, fraction: F64 }
+
+fn Search.stops(self, moves: [F64]) -> List<Stop> {
+  var stops = List<Stop>()
+  for at, key in @keys {
+    add_stop(edit stops, :hold(at, :shut), key.opening, -moves[at])
+    add_stop(edit stops, :hold(at, :at_max), @held_opening(:at_max) - key.opening, moves[at])
+    if at > 0 and key.tie == :loose and @limits.step is some(step) {
+      (rise, change) = (key.opening - @keys[at - 1].opening, moves[at] - moves[at - 1])
+      add_stop(edit stops, :tie(at, :above), step - rise, change)
+      add_stop(edit stops, :tie(at, :below), step + rise, -change)
+    }
+  }
+
+  stops
+}
+
+fn add_stop(edit stops: List<Stop>, change: Change, distance: F64, approach: F64) {
+  room = max(distance, 0.0)  // Rounding can leave a key just past a limit.
+  if approach > room { stops.push(Stop { change, room, fraction: room / approach }) }
+}
+
+fn Search.held_opening(self, hold: Hold) -> F64 {
+  match hold {
+    :shut => 0.0
+    :at_max => @limits.max else F64.max_value()
+  }
+}
+
+fn Search.move(edit self, moves: [F64], fraction: F64) {
+  for at, edit key in @keys { key.opening += fraction * moves[at] }
+  for run in @free.map(block => block.run) { @align(run) }
+}
+
+fn Search.apply(edit self, change: Change) {
+  match change {
+    :hold(at, hold) => {
+      @remove_block(at)
+      @keys[at].hold = hold
+      if hold is some(held) { @keys[at].opening = @held_opening(held) }
+      @add_block(at)
+    }
+    :tie(at, tie) => {
+      @remove_block(at - 1)
+      @remove_block(at)
+      @keys[at].tie = tie
+      if tie == :loose { @add_block(at - 1) }
+      @add_block(at)
+    }
+  }
+}
+
+// Lines up the key's block and, if it's free, adds it to the triangle.
+fn Search.add_block(edit self, key: Size) {
+  run = @block_at(key)
+  @align(run)
+  anchor = @anchor(run)
+  if @keys[anchor].hold is not none { return }
+
+  exponent = @keys[anchor].effect.exponent
+  var entries = List.filled(@need.entries.size, 0.0)
+  for each in @keys[run.first..run.end] {
+    weight = 1.0.ldexp(each.effect.exponent - exponent)
+    linear.subtract_multiple(edit entries, -weight, each.effect.entries)
+  }
+
+  @free.push(FreeBlock { run, effect: Ink { entries, exponent } })
+  @clear_below(@free.size - 1, end: @need.entries.size)
+}
+
+// Takes the key's block out of the triangle, if it's there.
+fn Search.remove_block(edit self, key: Size) {
+  position = @free.find_where(block => block.run.first <= key < block.run.end) else return
+  _ = @free.remove(position)
+
+  // Each later block has moved left, so it has one entry below the diagonal.
+  for at in position..@free.size { @clear_below(at, end: at + 2) }
+}
+
+fn Search.clear_below(edit self, position: Size, end: Size) {
+  reflection = linear.Reflection.clearing(@free[position].effect.entries, position, end)
+  for edit key in @keys { reflection.apply(edit key.effect.entries) }
+  for edit block in @free[position + 1..] { reflection.apply(edit block.effect.entries) }
+  reflection.apply(edit @need.entries)
+  reflection.make_exact(edit @free[position].effect.entries)
+}
+
+// Sets each of a block's keys a whole number of steps from its anchor.
+fn Search.align(edit self, block: Run) {
+  step = @limits.step else return
+  anchor = @anchor(block)
+  base = @keys[anchor].opening
+  var steps = -@keys[block.first..=anchor].sum(key => key.tie.steps)
+  for edit key in @keys[block.first..block.end] {
+    steps += key.tie.steps
+    key.opening = base + steps * step
+  }
+}
+
+// Returns the key that a block's openings are measured from. If none is held, that's the strongest,
+// so that rounding moves the least ink.
+fn Search.anchor(self, block: Run) -> Size {
+  held = @keys[block.first..block.end].find_where(key => key.hold is not none)
+  if held is some(at) { block.first + at } else { @strongest(block) }
+}
+
+fn Search.strongest(self, run: Run) -> Size {
+  at = @keys[run.first..run.end].find_max_by(key => key.effect.exponent)
+  run.first + (at else panic("a run has a key"))
+}
+
+fn Search.block_at(self, key: Size) -> Run {
+  var first = key, end = key + 1
+  while @keys[first].tie != :loose { first -= 1 }
+  while end < @keys.size and @keys[end].tie != :loose { end += 1 }
+  Run { first, end }
+}
