@@ -2,7 +2,9 @@
 import ./check
 import ./exact { Sheet }
 import ./job { Amount, Job }
+import ./limited
 import ./optimality
+import ./run_check
 import ./solver { Overflow }
 
 pub data Strip { needed: Amount, delivered: F64, error: F64 }
@@ -24,12 +26,12 @@ pub fn fit(job: Job) -> Answer {
     exact.sheet_of(job, result.openings).holds(job, result.openings)
   }
 
-  claim if succeeds and result.is_optimal() {
+  claim if succeeds and result.is_optimal() and not job.limits.has_any() {
     optimality.is_optimal(exact.sheet_of(job, result.openings))
   }
 
-  // The keys that are named as being at fault are exactly those that are.
-  claim if succeeds {
+  // Without limits, the keys that are named as being at fault are exactly those that are.
+  claim if succeeds and not job.limits.has_any() {
     are_the_keys_at_fault(result.improvable_keys, exact.sheet_of(job, result.openings))
   }
 
@@ -39,8 +41,9 @@ pub fn fit(job: Job) -> Answer {
       and are_true_strips(result.strips, job, exact.sheet_of(job, result.openings))
   }
 
-  openings = solver.solve(job)
+  openings = if job.limits.has_any() { limited.solve(job) } else { solver.solve(job) }
   sheet = exact.sheet_of(job, openings)
+  if not run_check.is_within_limits(sheet) { panic("the solver keeps within the limits") }
 
   var strips = List<Strip>()
   for strip, error in check.strip_errors(sheet) {
@@ -53,7 +56,18 @@ pub fn fit(job: Job) -> Answer {
     })
   }
 
-  Answer { openings, strips, improvable_keys: check.improvable_keys(sheet) }
+  improvable_keys = if job.limits.has_any() {
+    keys_of_improvable_run(sheet)
+  } else {
+    check.improvable_keys(sheet)
+  }
+
+  Answer { openings, strips, improvable_keys }
+}
+
+fn keys_of_improvable_run(sheet: Sheet) -> List<Size> {
+  (first, last) = run_check.improvable_run(sheet) else return []
+  List.filled_by(last + 1 - first, at => first + at)
 }
 
 spec fn are_the_keys_at_fault(keys: [Size], sheet: Sheet) -> Bool {

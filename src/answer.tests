@@ -1,6 +1,7 @@
+import math
 import sim
-import ./job { Amount }
-import ./samples { Few, job_of, press_job, small_job, squared_error }
+import ./job { Amount, Limits }
+import ./samples { Few, job_of, press_job, small_job, small_limits, squared_error }
 
 test "an answer has each strip's ink and error" {
   answer = fit(job_of([[1.0], [1.0], [1.0], [1.0], [0.0]], [4.0, 4.0, 4.0, 4.0, 0.5]))
@@ -63,5 +64,57 @@ test "one more key, however weak or strong, doesn't cost a job its answer if the
   (first, second) = (job.effects[Sim.below(keys)], job.effects[Sim.below(keys)])
   extra: List<Amount> = List.filled_by(strips, strip => strength * (first[strip] + second[strip]))
   job.effects.insert(Sim.below(keys + 1), extra)
+  expect fit(job).is_optimal()
+}
+
+test "a small job with limits passes the check, in any units" (seed: u32, strips: Few, keys: Few) {
+  (small, limits) = (small_job(seed, strips, keys), small_limits(seed))
+  (ink, opening) = each((1.0, 1.0), (0.7, 0.1), (1e150, 1e-150), (1e-300, 1e-20), (1e10, 1e300))
+  job = Job {
+    coverage: small.coverage.map(amount => amount * ink),
+    effects: small.effects.map(effect => effect.map(amount => amount * ink / opening)),
+    limits: Limits {
+      max: limits.max.map(x => x * opening),
+      step: limits.step.map(x => x * opening),
+    },
+  }
+
+  expect fit(job).is_optimal()
+}
+
+test "keys of very different strengths pass the check with limits" (
+  seed: u32,
+  strips: Few,
+  keys: Few,
+) {
+  var job = Job { ..small_job(seed, strips, keys), limits: small_limits(seed) }
+  for edit effect in job.effects {
+    strength = sim.one_of([1.0, 1.0, 1e-4, 1e-13, 1e-30, 1e-315, 1e8, 1e30])
+    effect = effect.map(amount => amount * strength)
+  }
+
+  // With no maximum, and only the feeblest keys to do the job, the answer really is too large.
+  is_feeble = job.effects.all(effect => effect.all(amount => amount < 1e-300))
+  can_help = job.effects.any(effect => math.dot(effect, job.coverage) > 0.0)
+  if job.limits.max is none and is_feeble and can_help {
+    expect fit(job) fails Overflow {}
+  } else {
+    expect fit(job).is_optimal()
+  }
+}
+
+test "a press passes the check, however wide its smear and however tight its limits" {
+  press = press_job(1, each(8, 40), 24, each(0.2, 0.7, 2.0, 1000.0))
+  limits = Limits { max: each(1e-20, 30.0, 1e308), step: each(1e-300, 1e-14, 0.1, 10.0, 1e308) }
+  expect fit(Job { ..press, limits }).is_optimal()
+}
+
+// The solver went round in circles here, while it kept each opening as a single float.
+test "a key whose opening is far smaller than a step isn't lost beside its neighbors" {
+  var job = Job { ..small_job(982084518, 4, 6), limits: small_limits(982084518) }
+  for key, strength in [1e30, 1.0, 1e-30, 1e-4, 1e-315, 1e-315] {
+    job.effects[key] = job.effects[key].map(amount => amount * strength)
+  }
+
   expect fit(job).is_optimal()
 }

@@ -9,6 +9,7 @@ import ./blade
 import ./job { Amount, Job, Limits }
 import ./linear
 import ./solver { Overflow, least_gain, least_level, max_rounds_per_key }
+import ./wide { Wide }
 
 // Proposes an opening for each key. Nothing here says that they're optimal.
 pub fn solve(job: Job) -> List<Amount> {
@@ -26,6 +27,9 @@ fn unlimited_answer(job: Job) -> List<Amount>? {
   solver.solve(job) catch _ { return none }
 }
 
+// A float counts this many steps exactly, with room to spare.
+const most_steps = 1e12
+
 type Hold = shut | at_max
 
 // How a key stands to its left neighbor, and how many steps above it that is.
@@ -40,18 +44,17 @@ table Tie | steps: F64 {
 data Ink { entries: List<F64>, exponent: Int }
 
 fn Ink.of(amounts: [Amount]) -> Ink {
-  peak = amounts.max() else 0.0
-  exponent = if peak == 0.0 { no_ink_exponent } else { peak.frexp().1 }
+  exponent = Wide(amounts.max() else 0.0).exponent
   Ink { entries: amounts.map(amount => amount.ldexp(-exponent)), exponent }
 }
 
-// This is below any float's, so a key that delivers nothing is never the strongest.
-const no_ink_exponent = -2000
-
+// A key's opening is its block's `base`, plus a whole number of steps. The two are kept apart so
+// that rounding doesn't lose a base that's far smaller than a step.
 data Key {
   effect: Ink,
   length: F64,  // The length of the effect's entries.
-  opening: F64 = 0.0,
+  base: F64 = 0.0,
+  steps: F64 = 0.0,
   tie: Tie = :loose,
   hold: Hold? = :shut,
 }
@@ -100,7 +103,7 @@ fn Search.proposal(self) -> List<Amount?> {
     wants_more = gains[at] > least_gain * key.length * @need_length
     if wants_more and key.hold == :at_max and @limits.max is none { fail Overflow {} }
 
-    opening = Amount.of(max(key.opening, 0.0)) else fail Overflow {}
+    opening = Amount.of(max(@opening(key), 0.0)) else fail Overflow {}
     has_ink = @level(key) * key.length >= least_level * @need_length
     openings.push(if has_ink or wants_more { opening } else { none })
   }
@@ -108,14 +111,16 @@ fn Search.proposal(self) -> List<Amount?> {
   openings
 }
 
+fn Search.opening(self, key: Key) -> F64 { key.steps.mul_add(@limits.step else 0.0, key.base) }
+
 // Returns what the entries of the key's effect are multiplied by, on the scale of the need's.
-fn Search.level(self, key: Key) -> F64 { key.opening.ldexp(key.effect.exponent - @need.exponent) }
+fn Search.level(self, key: Key) -> F64 { @opening(key).ldexp(key.effect.exponent - @need.exponent) }
 
 // Returns the ink that's still needed, in rows `from..end`.
 fn Search.shortfall(self, from: Size, end: Size) -> List<F64> {
   var shortfall = copy @need.entries[from..end]
   for key in @keys {
-    if key.opening == 0.0 { continue }
+    if @opening(key) == 0.0 { continue }
     linear.subtract_multiple(edit shortfall, @level(key), key.effect.entries[from..end])
   }
 
@@ -184,51 +189,55 @@ fn Search.releases(self, block: Run) -> List<(Change, Run, F64)> {
 fn Search.settle(edit self) {
   loop {
     moves = @best_moves()
-    stop = @stops(moves).min_by(each => (each.fraction, each.room)) else {
-      @move(moves, 1.0)
-      return
-    }
-
-    // A feeble key's move can be infinite, and then the change alone takes it to its limit.
-    if stop.fraction > 0.0 { @move(moves, stop.fraction) }
-    @apply(stop.change)
+    stop = @stops(moves).min_by(each => (each.share.exponent, each.share.fraction))
+    share = stop?.share else Wide(1.0)
+    for at, edit key in @keys { key.base += moves[at].times_as_float(share) }
+    @apply(stop?.change else return)
   }
 }
 
 // Returns how far each key is from the free blocks' least-squares fit.
-fn Search.best_moves(self) -> List<F64> {
-  var moves = List.filled(@keys.size, 0.0), rest = @shortfall(0, @free.size)
+fn Search.best_moves(self) -> List<Wide> {
+  var moves = List.filled(@keys.size, Wide(0.0)), rest = @shortfall(0, @free.size)
   for at, block in reverse @free {
     level = rest[at] / block.effect.entries[at]
     linear.subtract_multiple(edit rest[..at], level, block.effect.entries[..at])
-    move = level.ldexp(@need.exponent - block.effect.exponent)
+    move = Wide(level, @need.exponent - block.effect.exponent)
     for key in block.run.first..block.run.end { moves[key] = move }
   }
 
   moves
 }
 
-// A limit that's `room` away, and is met after a fraction of the moves.
-data Stop { change: Change, room: F64, fraction: F64 }
+// A limit that's met after a share of the moves.
+data Stop { change: Change, share: Wide }
 
-fn Search.stops(self, moves: [F64]) -> List<Stop> {
+fn Search.stops(self, moves: [Wide]) -> List<Stop> {
   var stops = List<Stop>()
+  step = @limits.step else 0.0
   for at, key in @keys {
-    add_stop(edit stops, :hold(at, :shut), key.opening, -moves[at])
-    add_stop(edit stops, :hold(at, :at_max), @held_opening(:at_max) - key.opening, moves[at])
-    if at > 0 and key.tie == :loose and @limits.step is some(step) {
-      (rise, change) = (key.opening - @keys[at - 1].opening, moves[at] - moves[at - 1])
-      add_stop(edit stops, :tie(at, :above), step - rise, change)
-      add_stop(edit stops, :tie(at, :below), step + rise, -change)
-    }
+    headroom = key.steps.mul_add(-step, @held_opening(:at_max)) - key.base
+    add_stop(edit stops, :hold(at, :shut), @opening(key), moves[at].negated())
+    add_stop(edit stops, :hold(at, :at_max), headroom, moves[at])
+    if at == 0 or key.tie != :loose or @limits.step is none { continue }
+
+    left = @keys[at - 1]
+    (steps, rise) = (key.steps - left.steps, key.base - left.base)
+    climb = moves[at].minus(moves[at - 1])
+    add_stop(edit stops, :tie(at, :above), (1.0 - steps) * step - rise, climb)
+    add_stop(edit stops, :tie(at, :below), (1.0 + steps) * step + rise, climb.negated())
   }
 
   stops
 }
 
-fn add_stop(edit stops: List<Stop>, change: Change, distance: F64, approach: F64) {
-  room = max(distance, 0.0)  // Rounding can leave a key just past a limit.
-  if approach > room { stops.push(Stop { change, room, fraction: room / approach }) }
+// Adds a limit that's `room` away, if the approach would pass it.
+fn add_stop(edit stops: List<Stop>, change: Change, room: F64, approach: Wide) {
+  if approach.fraction <= 0.0 or room == F64.infinity() { return }
+
+  // Rounding can leave a key just past a limit.
+  share = Wide(max(room, 0.0)).over(approach)
+  if share.exponent <= 0 { stops.push(Stop { change, share }) }
 }
 
 fn Search.held_opening(self, hold: Hold) -> F64 {
@@ -238,17 +247,11 @@ fn Search.held_opening(self, hold: Hold) -> F64 {
   }
 }
 
-fn Search.move(edit self, moves: [F64], fraction: F64) {
-  for at, edit key in @keys { key.opening += fraction * moves[at] }
-  for run in @free.map(block => block.run) { @align(run) }
-}
-
 fn Search.apply(edit self, change: Change) {
   match change {
     :hold(at, hold) => {
       @remove_block(at)
       @keys[at].hold = hold
-      if hold is some(held) { @keys[at].opening = @held_opening(held) }
       @add_block(at)
     }
     :tie(at, tie) => {
@@ -296,15 +299,27 @@ fn Search.clear_below(edit self, position: Size, end: Size) {
   reflection.make_exact(edit @free[position].effect.entries)
 }
 
-// Sets each of a block's keys a whole number of steps from its anchor.
+// Gives a block's keys one base, and counts their steps, so that its anchor stays where it is.
 fn Search.align(edit self, block: Run) {
-  step = @limits.step else return
   anchor = @anchor(block)
-  base = @keys[anchor].opening
-  var steps = -@keys[block.first..=anchor].sum(key => key.tie.steps)
+  var base = @keys[anchor].base, steps = @keys[anchor].steps
+  if @keys[anchor].hold is some(hold) {
+    base = @held_opening(hold)
+    steps = 0.0
+  }
+
+  // The smaller the base, the less of it is lost to rounding.
+  if @limits.step is some(step) and (base / step).abs() < most_steps {
+    whole = (base / step).round()
+    base = whole.mul_add(-step, base)
+    steps += whole
+  }
+
+  steps -= @keys[block.first..=anchor].sum(key => key.tie.steps)
   for edit key in @keys[block.first..block.end] {
     steps += key.tie.steps
-    key.opening = base + steps * step
+    key.base = base
+    key.steps = steps
   }
 }
 

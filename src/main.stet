@@ -6,7 +6,7 @@ import io
 import system
 import ./alike
 import ./answer
-import ./job { Job }
+import ./job { Job, Limit, Limits }
 import ./parse
 import ./report
 
@@ -16,11 +16,17 @@ data Options {
   coverage: cli.FileOrDash,  // the coverage that each strip needs, or - for standard input
   // flag keys whose patterns differ by this much or less
   alike: alike.Percent = alike.default_percent,
-  full: Bool,  // print every digit
+  max: Limit?,   // open no key further than this
+  step: Limit?,  // let neighboring keys differ by no more than this
+  full: Bool,    // print every digit
 }
 
 Options is cli.Cli {
-  spread as "SPREAD", coverage as "COVERAGE", alike as "--alike PERCENT"
+  spread as "SPREAD",
+  coverage as "COVERAGE",
+  alike as "--alike PERCENT",
+  max as "--max OPENING",
+  step as "--step OPENING"
 }
 
 fn Options.precision(self) -> report.Precision {
@@ -37,6 +43,10 @@ table Exit    | code: u8 {
 type Failure { exit: Exit, message: Text }
 
 fn read_job(options: Options) -> Job {
+  claim if succeeds {
+    identical(result.limits, Limits { max: options.max, step: options.step })
+  }
+
   (spread, coverage) = (
     io.read(options.spread.path()),
     io.reader_or_stdin(options.coverage.path()).read_all(),
@@ -45,7 +55,7 @@ fn read_job(options: Options) -> Job {
   }
 
   // A byte that isn't UTF-8 does no harm in a comment, and is refused anywhere else.
-  parse.read_job(spread.utf8_lossy(), coverage.utf8_lossy()) catch mistake {
+  job = parse.read_job(spread.utf8_lossy(), coverage.utf8_lossy()) catch mistake {
     name = match mistake.source {
       :spread => options.spread.text()
       :coverage => if options.coverage.file() is some(file) {
@@ -57,6 +67,8 @@ fn read_job(options: Options) -> Job {
 
     fail Failure { exit: :bad_input, message: "{name}: {mistake.message()}" }
   }
+
+  Job { ..job, limits: Limits { max: options.max, step: options.step } }
 }
 
 fn run(options: Options) -> Exit {

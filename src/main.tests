@@ -152,3 +152,48 @@ test "a reader that goes away ends the tool with 141" with scenarios {
     expect process.wait_for_exit(1m) == 141
   })
 }
+
+test "a limit has to be a finite number above 0" with scenarios {
+  with_files("1", "1", () => {
+    for option in ["--max", "--step"] {
+      for value in ["0", "-0", "-5", "1e-999", "1e999", "inf", "nan", "wide", "0,5", ""] {
+        ran = run_command("press job {option} {value}")
+        expect ran.exit_code == 2 and ran.stdout.is_empty() and ran.stderr.contains(option)
+      }
+    }
+  })
+}
+
+const optimal_within_limits = "Optimal: within the limits, moving a key or a run of neighboring keys either way can't reduce the error."
+
+const smeared_press = "0.6 0.2 0\n0.2 0.6 0.2\n0 0.2 0.6\n"
+
+test "limits that aren't reached only change the verdict" with scenarios {
+  expected = """
+    Key  Opening
+      1  26.1905
+      2  21.4286
+      3  59.5238
+
+    Strip   Needed  Delivered   Error
+        1  20.0000    20.0000  0.0000
+        2  30.0000    30.0000  0.0000
+        3  40.0000    40.0000  0.0000
+
+    {optimal_within_limits}
+
+    """
+  with_files(smeared_press, "20 30 40\n", () => {
+    expect run_command("--max 100 --step 50 press job") == CommandResult { stdout: expected }
+  })
+}
+
+test "an answer that fails the check isn't called optimal within limits either" with scenarios {
+  with_files("0 1e300", "1e-300", () => {
+    ran = run_command("press job {each("--max", "--step")} 1")
+    expect ran.exit_code == 1
+    expect ran.stdout.ends_with(
+      "\n\nNOT OPTIMAL: the check found that moving key 2 would reduce the error.\n"
+    )
+  })
+}

@@ -11,10 +11,10 @@ const significant_digits = 6
 
 pub fn render(job: Job, answer: Answer, alike_groups: [List<Size>], precision: Precision) -> Text {
   // The report has the verdict on this answer.
-  claim result.contains(verdict(answer))
+  claim result.contains(verdict(job, answer))
 
   keys = key_table(job, answer, alike_groups, precision)
-  var text = "{keys}\n{strip_table(answer, precision)}\n{verdict(answer)}"
+  var text = "{keys}\n{strip_table(answer, precision)}\n{verdict(job, answer)}"
   for at, group in alike_groups {
     text.add("{group_name(at)}: the data can't tell {key_names(group)} apart. ")
     text.add("Don't trust the split between them.\n")
@@ -25,12 +25,14 @@ pub fn render(job: Job, answer: Answer, alike_groups: [List<Size>], precision: P
 
 fn group_name(at: Size) -> Text { "Alike group {at + 1}" }
 
-fn verdict(answer: Answer) -> Text {
+fn verdict(job: Job, answer: Answer) -> Text {
   claim result.starts_with(
     if answer.improvable_keys.is_empty() { "Optimal:" } else { "NOT OPTIMAL:" }
   )
 
-  if answer.is_optimal() {
+  if answer.is_optimal() and job.limits.has_any() {
+    "Optimal: within the limits, moving a key or a run of neighboring keys either way can't reduce the error.\n"
+  } else if answer.is_optimal() {
     "Optimal: opening a shut key, or nudging an open one either way, can't reduce the error.\n"
   } else {
     "NOT OPTIMAL: the check found that moving {key_names(answer.improvable_keys)} would reduce the error.\n"

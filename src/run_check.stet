@@ -65,7 +65,7 @@ fn single_key(sheet: Sheet, errors: [Integer], key: Size) -> Run {
   }
 }
 
-fn joined(left: Run, right: Run) -> Run {
+fn joined(left: Run, take right: Run) -> Run {
   Run {
     first: left.first,
     last: right.last,
