@@ -197,3 +197,64 @@ test "an answer that fails the check isn't called optimal within limits either" 
     )
   })
 }
+
+test "a key stops at --max" with scenarios {
+  expected = """
+    Key  Opening
+      1  25.0000
+      2  100.000  at max
+      3  25.0000
+
+    Strip   Needed  Delivered     Error
+        1  30.0000    35.0000   +5.0000
+        2  85.0000    70.0000  -15.0000
+        3  30.0000    35.0000   +5.0000
+
+    {optimal_within_limits}
+
+    """
+  with_files(smeared_press, "30 85 30\n", () => {
+    expect run_command("--max 100 press job") == CommandResult { stdout: expected }
+  })
+}
+
+test "neighbors stay within --step" with scenarios {
+  expected = """
+    Key  Opening
+      1  26.6667  at step limit
+      2  46.6667  at step limit
+      3  26.6667  at step limit
+
+    Strip   Needed  Delivered     Error
+        1   0.0000    26.6667  +26.6667
+        2  90.0000    46.6667  -43.3333
+        3  10.0000    26.6667  +16.6667
+
+    {optimal_within_limits}
+
+    """
+  with_files("1 0 0\n0 1 0\n0 0 1\n", "0 90 10\n", () => {
+    expect run_command("--step 20 press job") == CommandResult { stdout: expected }
+  })
+}
+
+test "a key that delivers no ink opens as far as --step demands" with scenarios {
+  expected = """
+    Key  Opening
+      1  80.0000  at step limit
+      2  55.0000  at step limit, delivers no ink
+      3  40.0000  at step limit
+      4  15.0000  at step limit, delivers no ink
+      5        0  shut, delivers no ink
+
+    Strip   Needed  Delivered   Error
+        1  80.0000    80.0000  0.0000
+        2  40.0000    40.0000  0.0000
+
+    {optimal_within_limits}
+
+    """
+  with_files("1 0 0 0 0\n0 0 1 0 0\n", "80 40\n", () => {
+    expect run_command("--step 25 press job") == CommandResult { stdout: expected }
+  })
+}

@@ -2,12 +2,15 @@
 import printf
 import unicode
 import ./answer { Answer }
-import ./job { Job }
+import ./job { Amount, Job, Limits }
 
 // `full` prints the very numbers that were checked.
 pub type Precision = rounded | full
 
 const significant_digits = 6
+
+// An opening that's short of a limit by no more than this share of itself is at that limit.
+const rounding_share = 1e-12
 
 pub fn render(job: Job, answer: Answer, alike_groups: [List<Size>], precision: Precision) -> Text {
   // The report has the verdict on this answer.
@@ -44,6 +47,8 @@ fn key_table(job: Job, answer: Answer, alike_groups: [List<Size>], precision: Pr
   for key, opening in answer.openings {
     var notes = List<Text>()
     if opening == 0.0 { notes.push("shut") }
+    if is_at_max(job.limits, opening) { notes.push("at max") }
+    if is_at_step_limit(job.limits, answer.openings, key) { notes.push("at step limit") }
     if job.effects[key].all(amount => amount == 0.0) { notes.push("delivers no ink") }
     if alike_groups.find_where(group => group.has(key)) is some(at) {
       notes.push(group_name(at).lower_ascii())
@@ -53,6 +58,18 @@ fn key_table(job: Job, answer: Answer, alike_groups: [List<Size>], precision: Pr
   }
 
   unicode.format_table(rows, [:right, :right])
+}
+
+fn is_at_max(limits: Limits, opening: Amount) -> Bool {
+  limits.max is some(most) and most - opening <= rounding_share * opening
+}
+
+fn is_at_step_limit(limits: Limits, openings: [Amount], key: Size) -> Bool {
+  step = limits.step else return false
+  [key - 1, key + 1].any(beside => {
+    openings.get(beside) is some(other)
+      and step - (openings[key] - other).abs() <= rounding_share * max(openings[key], other)
+  })
 }
 
 // Each opening keeps its own significant digits, since a strong key's small opening still matters.

@@ -1,8 +1,7 @@
 // These tests read a report back, as the operator would, and compare it with the answer.
 import ./alike
 import ./answer { fit }
-import ./job { Amount }
-import ./samples { Few, job_of, small_job }
+import ./samples { Few, job_of, small_job, small_limits }
 
 // The words of each row of a table, without its heading.
 fn rows_of(report: Str, table_at: Size) -> List<List<Str>> {
@@ -70,4 +69,46 @@ test "an answer that fails the check names every key at fault, and keeps its fla
 
     """
   expect render(job, fit(job), [[0, 2]], :rounded).ends_with(ending)
+}
+
+test "a key is at a limit to within 10^-12 of its opening, and no further" {
+  limits = Limits { max: 100.0, step: 10.0 }
+  expect is_at_max(limits, 100.0 - 0.99e-10) and not is_at_max(limits, 100.0 - 1.01e-10)
+  expect is_at_step_limit(limits, [90.0 + 0.99e-10, 100.0], each(0, 1))
+  expect not is_at_step_limit(limits, [90.0 + 1.01e-10, 100.0], each(0, 1))
+}
+
+test "the first and last keys aren't at the step limit of each other" {
+  expect not is_at_step_limit(Limits { step: 10.0 }, [0.0, 5.0, 10.0], each(0..3))
+}
+
+test "each key's notes say which limits it's at, in order" (seed: u32, strips: Few, keys: Few) {
+  (small, whole, unit) = (small_job(seed, strips, keys), small_limits(seed), each(1.0, 0.1, 7e-30))
+  limits = Limits {
+    max: whole.max.map(most => most * unit),
+    step: whole.step.map(step => step * unit),
+  }
+
+  job = Job { ..small, coverage: small.coverage.map(amount => amount * unit), limits }
+  (fitted, groups) = (fit(job), alike.find_groups(job, alike.default_percent))
+  rows = rows_of(render(job, fitted, groups, :full), 0)
+
+  // In whole units, a small job's opening is either at a limit or well short of it.
+  openings = rows.map(row => number_in(row[1]) / unit)
+  for key, opening in openings {
+    var notes = List<Text>()
+    if opening.is_near(0.0, 1e-9) { notes.push("shut") }
+    if whole.max is some(most) and opening.is_near(most, 1e-9) { notes.push("at max") }
+    neighbors = openings[max(key - 1, 0)..min(key + 2, keys)]
+    if whole.step is some(step) and neighbors.any(other => (other - opening).abs() > step - 1e-9) {
+      notes.push("at step limit")
+    }
+
+    if job.effects[key].max() == 0.0 { notes.push("delivers no ink") }
+    for at, group in groups {
+      if group.has(key) { notes.push("alike group {at + 1}") }
+    }
+
+    expect rows[key][2..].join(" ") == notes.join(", ")
+  }
 }
