@@ -14,6 +14,8 @@ pub type Answer {
   pub readonly openings: List<Amount>,
   pub readonly strips: List<Strip>,
   pub readonly improvable_keys: List<Size>,
+  // The strips that --max leaves short, whatever the openings.
+  pub readonly out_of_reach: List<Size>,
 }
 
 pub fn Answer.is_optimal(self) -> Bool { @improvable_keys.is_empty() }
@@ -62,7 +64,7 @@ pub fn fit(job: Job) -> Answer {
     check.improvable_keys(sheet)
   }
 
-  Answer { openings, strips, improvable_keys }
+  Answer { openings, strips, improvable_keys, out_of_reach: run_check.strips_out_of_reach(sheet) }
 }
 
 fn keys_of_improvable_run(sheet: Sheet) -> List<Size> {

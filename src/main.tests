@@ -258,3 +258,72 @@ test "a key that delivers no ink opens as far as --step demands" with scenarios 
     expect run_command("--step 25 press job") == CommandResult { stdout: expected }
   })
 }
+
+test "both limits work together, and with alike keys" with scenarios {
+  expected = """
+    Key  Opening
+      1  60.0000  at max, at step limit
+      2  10.0000  at step limit
+      3  8.92858
+      4  12.1632  alike group 1
+      5  60.0000  at max, alike group 1
+      6  32.6025
+
+    Strip   Needed  Delivered     Error
+        1  60.0000    44.1786  -15.8214
+        2   5.0000    21.0504  +16.0504
+        3  20.0000    15.5735   -4.4265
+        4  30.0000    30.4828   +0.4828
+        5  35.0000    34.8184   -0.1816
+        6  30.0000    30.0381   +0.0381
+
+    {optimal_within_limits}
+    Out of reach: even with every key at max, too little ink gets to strip 1.
+    Alike group 1: the data can't tell keys 4 and 5 apart. Don't trust the split between them.
+
+    """
+  with_files(example_press, "60 5 20 30 35 30\n", () => {
+    expect run_command("--max 60 --step 50 press job") == CommandResult { stdout: expected }
+  })
+}
+
+test "a strip that's out of reach is named, but not one that gets just its need" with scenarios {
+  expected = """
+    Key  Opening
+      1  50.0000
+      2  100.000  at max
+      3  100.000  at max
+
+    Strip   Needed  Delivered     Error
+        1  50.0000    50.0000    0.0000
+        2  50.0000     0.0100  -49.9900
+        3  50.0000    50.0000    0.0000
+
+    {optimal_within_limits}
+    Out of reach: even with every key at max, too little ink gets to strip 2.
+
+    """
+  with_files("1 0 0\n0 0.0001 0\n0 0 0.5\n", "50 50 50\n", () => {
+    expect run_command("--max 100 press job") == CommandResult { stdout: expected }
+  })
+}
+
+test "strips that are out of reach are listed before the alike groups" with scenarios {
+  expected = """
+    Key  Opening
+      1  100.000  at max, alike group 1
+      2  100.000  at max, alike group 1
+
+    Strip   Needed  Delivered    Error
+        1  120.000    100.000  -20.000
+        2   45.000     40.000   -5.000
+
+    {optimal_within_limits}
+    Out of reach: even with every key at max, too little ink gets to strips 1 and 2.
+    Alike group 1: the data can't tell keys 1 and 2 apart. Don't trust the split between them.
+
+    """
+  with_files("0.5 0.5\n0.2 0.2\n", "120 45\n", () => {
+    expect run_command("--max 100 --step 10 press job") == CommandResult { stdout: expected }
+  })
+}

@@ -18,6 +18,11 @@ pub fn render(job: Job, answer: Answer, alike_groups: [List<Size>], precision: P
 
   keys = key_table(job, answer, alike_groups, precision)
   var text = "{keys}\n{strip_table(answer, precision)}\n{verdict(job, answer)}"
+  if not answer.out_of_reach.is_empty() {
+    strips = names_of("strip", answer.out_of_reach)
+    text.add("Out of reach: even with every key at max, too little ink gets to {strips}.\n")
+  }
+
   for at, group in alike_groups {
     text.add("{group_name(at)}: the data can't tell {key_names(group)} apart. ")
     text.add("Don't trust the split between them.\n")
@@ -111,18 +116,20 @@ fn number_text(number: F64, scale: F64, precision: Precision) -> Text {
   if number < 0.0 and digits != 0.0.to_fixed(places) { "-{digits}" } else { digits }
 }
 
-// Returns text such as "keys 1, 2 and 5" or "keys 1 to 24", for keys that are in order.
-fn key_names(keys: [Size]) -> Text {
-  require keys.size > 0
+fn key_names(keys: [Size]) -> Text { names_of("key", keys) }
 
-  names = keys.map(key => "{key + 1}")
+// Returns text such as "keys 1, 2 and 5" or "strips 1 to 24", for places that are in order.
+fn names_of(noun: Str, places: [Size]) -> Text {
+  require places.size > 0
+
+  names = places.map(place => "{place + 1}")
   last = names[names.size - 1]
-  is_long_run = keys.size > 3 and keys[keys.size - 1] - keys[0] == keys.size - 1
-  if is_long_run { return "keys {names[0]} to {last}" }
+  is_long_run = places.size > 3 and places[places.size - 1] - places[0] == places.size - 1
+  if is_long_run { return "{noun}s {names[0]} to {last}" }
   if names.size == 1 {
-    "key {last}"
+    "{noun} {last}"
   } else {
-    "keys {names[..names.size - 1].join(", ")} and {last}"
+    "{noun}s {names[..names.size - 1].join(", ")} and {last}"
   }
 }
 
@@ -135,3 +142,4 @@ expect opening_text(123456789.0, :rounded) == "1.23457e+08"
 expect key_names([0, 1, 4]) == "keys 1, 2 and 5"
 expect key_names([1, 2, 3, 4]) == "keys 2 to 5"
 expect key_names([1, 2, 3, 5]) == "keys 2, 3, 4 and 6"
+expect names_of("strip", [1, 2, 3, 4, 5]) == "strips 2 to 6"

@@ -112,3 +112,13 @@ test "each key's notes say which limits it's at, in order" (seed: u32, strips: F
     expect rows[key][2..].join(" ") == notes.join(", ")
   }
 }
+
+test "an answer that fails the check still lists the strips that are out of reach" {
+  job = Job { ..job_of([[1e300], [0.0]], [1e-300, 1e-300]), limits: Limits { max: 1.0 } }
+  ending = """
+    NOT OPTIMAL: the check found that moving key 1 would reduce the error.
+    Out of reach: even with every key at max, too little ink gets to strip 2.
+
+    """
+  expect render(job, fit(job), [], :rounded).ends_with(ending)
+}

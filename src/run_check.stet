@@ -128,6 +128,18 @@ fn curvature_of(sheet: Sheet, run: Run) -> Integer {
   dot(effect, effect)
 }
 
+// Returns the strips that need more than they'd get with every key at the maximum.
+pub fn strips_out_of_reach(sheet: Sheet) -> List<Size> {
+  var strips = List<Size>()
+  most = sheet.max else return strips
+  for strip, needed in sheet.coverage {
+    full_ink = effect_on(sheet, strip, 0, sheet.openings.size).mul(most)
+    if needed.compare(full_ink) > 0 { strips.push(strip) }
+  }
+
+  strips
+}
+
 // Returns what the keys in `first..end` deliver to a strip, with each at an opening of 1.
 fn effect_on(sheet: Sheet, strip: Size, first: Size, end: Size) -> Integer {
   var total = Integer.from_int(0)

@@ -85,3 +85,16 @@ test "a run is found just when nudging one helps" (seed: u32, strips: Few, keys:
     if are_within(job.limits, next) { openings = next }
   }
 }
+
+test "a strip is out of reach only if it needs more than the exact ink at the maximum" {
+  // In floats, 0.1 + 0.7 is less than 0.8, and 0.1 + 0.2 is 0.30000000000000004.
+  job = job_of(
+    [[0.1, 0.7], [0.1, 0.2], [0.0, 0.0], [0.0, 0.0]],
+    [0.8, 0.30000000000000004, 0.0, 1e-300],
+  )
+  with_max = exact.sheet_of(Job { ..job, limits: Limits { max: 1.0 } }, [0.0, 0.0])
+  expect strips_out_of_reach(with_max) == [1, 3]
+
+  with_step = exact.sheet_of(Job { ..job, limits: Limits { step: 1.0 } }, [0.0, 0.0])
+  expect strips_out_of_reach(with_step).is_empty()
+}
