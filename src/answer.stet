@@ -5,6 +5,7 @@ import ./job { Amount, Job }
 import ./limited
 import ./optimality
 import ./run_check
+import ./run_optimality
 import ./solver { Overflow }
 
 pub data Strip { needed: Amount, delivered: F64, error: F64 }
@@ -30,6 +31,18 @@ pub fn fit(job: Job) -> Answer {
 
   claim if succeeds and result.is_optimal() and not job.limits.has_any() {
     optimality.is_optimal(exact.sheet_of(job, result.openings))
+  }
+
+  claim if succeeds {
+    run_optimality.is_within_limits(exact.sheet_of(job, result.openings))
+  }
+
+  claim if succeeds and result.is_optimal() and job.limits.has_any() {
+    run_optimality.is_optimal(exact.sheet_of(job, result.openings))
+  }
+
+  claim if succeeds {
+    are_the_strips_out_of_reach(result.out_of_reach, exact.sheet_of(job, result.openings))
   }
 
   // Without limits, the keys that are named as being at fault are exactly those that are.
@@ -68,6 +81,8 @@ pub fn fit(job: Job) -> Answer {
 }
 
 fn keys_of_improvable_run(sheet: Sheet) -> List<Size> {
+  claim if result.is_empty() { run_optimality.is_optimal(sheet) }
+
   (first, last) = run_check.improvable_run(sheet) else return []
   List.filled_by(last + 1 - first, at => first + at)
 }
@@ -76,6 +91,13 @@ spec fn are_the_keys_at_fault(keys: [Size], sheet: Sheet) -> Bool {
   (every key in keys { key < sheet.openings.size }) and every key in 0..sheet.openings.size {
     keys.has(key) == not optimality.meets_dual_condition(sheet, key)
   }
+}
+
+spec fn are_the_strips_out_of_reach(strips: [Size], sheet: Sheet) -> Bool {
+  (every strip in strips { strip < sheet.coverage.size })
+    and every strip in 0..sheet.coverage.size {
+      strips.has(strip) == run_optimality.is_out_of_reach(sheet, strip)
+    }
 }
 
 // Whether these are the sheet's first strips, with their exact ink and error each rounded once.

@@ -109,7 +109,7 @@ proof fn no_move_helps(sheet: Sheet, key: Int, move: Int, parts: Int) {
   )
 }
 
-proof fn error_is_a_parabola(errors: [Int], effect: [Int], move: Int, parts: Int, count: Int) {
+pub proof fn error_is_a_parabola(errors: [Int], effect: [Int], move: Int, parts: Int, count: Int) {
   require 0 <= count <= errors.size, count <= effect.size
   claim error_after(errors, effect, move, parts, count)
       - error_after(errors, effect, 0, parts, count)
@@ -118,7 +118,7 @@ proof fn error_is_a_parabola(errors: [Int], effect: [Int], move: Int, parts: Int
   if count > 0 { error_is_a_parabola(errors, effect, move, parts, count - 1) }
 }
 
-proof fn squares_are_nonnegative(a: [Int], b: [Int], count: Int) {
+pub proof fn squares_are_nonnegative(a: [Int], b: [Int], count: Int) {
   require 0 <= count <= a.size, count <= b.size
   claim dot(a, a, count) >= 0
   claim if dot(a, a, count) == 0 { dot(a, b, count) == 0 }

@@ -4,6 +4,10 @@
 import big { Integer }
 import ./check { dot }
 import ./exact { Sheet }
+import ./optimality { errors_of, values }
+import ./run_optimality {
+  is_out_of_reach, is_settled, meets_a_limit, removes_no_ink, saves_little, slope_of,
+}
 
 // A run passes if moving it would save no more than one part in this many of the squared error that
 // a blank sheet has. That's looser than for a job without limits. The error is flat around a free
@@ -11,15 +15,24 @@ import ./exact { Sheet }
 const tolerance_parts = 1_000_000_000_000
 
 pub fn is_within_limits(sheet: Sheet) -> Bool {
-  for key, opening in sheet.openings {
-    if opening.sign() < 0 { return false }
-    if sheet.max is some(most) and opening.compare(most) > 0 { return false }
-    if key > 0 and sheet.step is some(step) {
-      if opening.sub(sheet.openings[key - 1]).abs().compare(step) > 0 { return false }
-    }
+  claim result == run_optimality.is_within_limits(sheet)
+
+  for key in 0..sheet.openings.size {
+    if not is_key_within_limits(sheet, key) { return false }
   }
 
   true
+}
+
+fn is_key_within_limits(sheet: Sheet, key: Size) -> Bool {
+  proved require key < sheet.openings.size
+  claim result == run_optimality.is_key_within_limits(sheet, key)
+
+  opening = sheet.openings[key]
+  if opening.sign() < 0 { return false }
+  if sheet.max is some(most) and opening.compare(most) > 0 { return false }
+  step = sheet.step else return true
+  key == 0 or opening.sub(sheet.openings[key - 1]).abs().compare(step) <= 0
 }
 
 // Returns the first and last keys of a run that could be moved to reduce the error, and has no
@@ -29,14 +42,25 @@ pub fn improvable_run(sheet: Sheet) -> (Size, Size)? {
     every amount in effect { amount.sign() >= 0 }
   }
 
+  claim if result is none { run_optimality.is_optimal(sheet) }
+  claim if result is some((first, last)) { first <= last < sheet.openings.size }
+
   errors = check.strip_errors(sheet)
   blank_error = dot(sheet.coverage, sheet.coverage)
   keys = List.filled_by(sheet.openings.size, key => single_key(sheet, errors, key))
   for last in 0..keys.size {
+    invariant every done in 0..last {
+      every first in 0..=done { is_settled(sheet, first, done + 1) }
+    }
+
     var run = copy keys[last]
     loop {
+      invariant run.last == last and run.describes(sheet)
+      invariant every first in run.first + 1..=last { is_settled(sheet, first, last + 1) }
+
       if can_improve(sheet, run, blank_error) { return (run.first, last) }
       if run.first == 0 { break }
+      proof run_optimality.runs_add_up(sheet, run.first - 1, last + 1)
       run = joined(keys[run.first - 1], run)
     }
   }
@@ -54,7 +78,19 @@ data Run {
   least_curvature: Integer,  // This leaves out the keys' overlap, which can only add to it.
 }
 
+spec fn Run.describes(self, sheet: Sheet) -> Bool {
+  @first <= @last < sheet.openings.size
+    and (any key in @first..=@last { sheet.openings[key].value() == @lowest.value() })
+    and (any key in @first..=@last { sheet.openings[key].value() == @highest.value() })
+    and @slope.value() == slope_of(sheet, @first, @last + 1)
+    and 0 <= @least_curvature.value() <= run_optimality.curvature_of(sheet, @first, @last + 1)
+}
+
 fn single_key(sheet: Sheet, errors: [Integer], key: Size) -> Run {
+  proved require key < sheet.openings.size, values(errors) == errors_of(sheet)
+  claim result.first == key and result.last == key and result.describes(sheet)
+
+  proof run_optimality.one_key_is_a_run(sheet, key)
   Run {
     first: key,
     last: key,
@@ -77,15 +113,33 @@ fn joined(left: Run, take right: Run) -> Run {
 }
 
 fn can_improve(sheet: Sheet, run: Run, blank_error: Integer) -> Bool {
+  proved require run.describes(sheet), blank_error.value() == run_optimality.blank_error(sheet)
+  claim result or is_settled(sheet, run.first, run.last + 1)
+
   (pull, room) = (run.slope.abs(), room_to_move(sheet, run, is_up: run.slope.sign() < 0))
 
   // The true curvature takes a pass over the run's whole matrix, so it's kept for a run in doubt.
-  saves_too_much(pull, run.least_curvature, room, blank_error)
-    and saves_too_much(pull, curvature_of(sheet, run), room, blank_error)
+  is_in_doubt = saves_too_much(pull, run.least_curvature, room, blank_error)
+  curvature = if is_in_doubt { curvature_of(sheet, run) } else { run.least_curvature }
+  if is_in_doubt and saves_too_much(pull, curvature, room, blank_error) { return true }
+
+  proof run_optimality.little_saving_suffices(
+    sheet,
+    run.first,
+    run.last + 1,
+    curvature.value(),
+    room,
+  )
+  false
 }
 
 // Returns how far the limits let the run move, or none if nothing stops it.
 fn room_to_move(sheet: Sheet, run: Run, is_up: Bool) -> Integer? {
+  proved require run.describes(sheet)
+  claim if result is some(room) {
+    meets_a_limit(sheet, run.first, run.last + 1, is_up, room.value())
+  }
+
   var room: Integer? = if is_up { sheet.max.map(most => most.sub(run.highest)) } else { run.lowest }
   step = sheet.step else return room
   if run.first > 0 {
@@ -113,6 +167,8 @@ fn lesser(room: Integer?, other: Integer) -> Integer {
 
 // Whether the best move downhill, of no more than `room`, saves more than the tolerance.
 fn saves_too_much(pull: Integer, curvature: Integer, room: Integer?, blank_error: Integer) -> Bool {
+  claim result == not saves_little(pull.value(), curvature.value(), room, blank_error.value())
+
   // The error is least after a move of pull / curvature, unless the limits stop the run first.
   if room is some(move) and move.mul(curvature).compare(pull) < 0 {
     saving = move.mul(pull.mul_int(2).sub(move.mul(curvature)))
@@ -123,16 +179,26 @@ fn saves_too_much(pull: Integer, curvature: Integer, room: Integer?, blank_error
 }
 
 fn curvature_of(sheet: Sheet, run: Run) -> Integer {
+  proved require run.first <= run.last < sheet.openings.size
+  claim result.value() == run_optimality.curvature_of(sheet, run.first, run.last + 1)
+
   effect =
     List.filled_by(sheet.coverage.size, strip => effect_on(sheet, strip, run.first, run.last + 1))
+  prove values(effect) == run_optimality.effect_of(sheet, run.first, run.last + 1)
   dot(effect, effect)
 }
 
 // Returns the strips that need more than they'd get with every key at the maximum.
 pub fn strips_out_of_reach(sheet: Sheet) -> List<Size> {
+  claim every strip in result { strip < sheet.coverage.size }
+  claim every strip in 0..sheet.coverage.size { result.has(strip) == is_out_of_reach(sheet, strip) }
+
   var strips = List<Size>()
   most = sheet.max else return strips
   for strip, needed in sheet.coverage {
+    invariant every done in strips { done < strip }
+    invariant every done in 0..strip { strips.has(done) == is_out_of_reach(sheet, done) }
+
     full_ink = effect_on(sheet, strip, 0, sheet.openings.size).mul(most)
     if needed.compare(full_ink) > 0 { strips.push(strip) }
   }
@@ -142,7 +208,15 @@ pub fn strips_out_of_reach(sheet: Sheet) -> List<Size> {
 
 // Returns what the keys in `first..end` deliver to a strip, with each at an opening of 1.
 fn effect_on(sheet: Sheet, strip: Size, first: Size, end: Size) -> Integer {
+  proved require strip < sheet.coverage.size, first <= end <= sheet.openings.size
+  claim result.value() == run_optimality.effect_on(sheet, strip, first, end)
+
   var total = Integer.from_int(0)
-  for key in first..end { total = total.add(sheet.effects[key][strip]) }
+  for key in reverse first..end {
+    invariant total.value() == run_optimality.effect_on(sheet, strip, key, end)
+
+    total = total.add(sheet.effects[key][strip])
+  }
+
   total
 }
