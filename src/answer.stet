@@ -50,6 +50,11 @@ pub fn fit(job: Job) -> Answer {
     are_the_keys_at_fault(result.improvable_keys, exact.sheet_of(job, result.openings))
   }
 
+  // With limits, they're a run that some move would improve.
+  claim if succeeds and not result.is_optimal() and job.limits.has_any() {
+    is_a_run_at_fault(result.improvable_keys, exact.sheet_of(job, result.openings))
+  }
+
   // Every strip is there, in order, with what it needs and what the openings leave on it.
   claim if succeeds {
     result.strips.size == job.coverage.size
@@ -81,7 +86,12 @@ pub fn fit(job: Job) -> Answer {
 }
 
 fn keys_of_improvable_run(sheet: Sheet) -> List<Size> {
-  claim if result.is_empty() { run_optimality.is_optimal(sheet) }
+  proved require run_optimality.is_within_limits(sheet)
+  claim if result.is_empty() {
+    run_optimality.is_optimal(sheet)
+  } else {
+    is_a_run_at_fault(result, sheet)
+  }
 
   (first, last) = run_check.improvable_run(sheet) else return []
   List.filled_by(last + 1 - first, at => first + at)
@@ -91,6 +101,13 @@ spec fn are_the_keys_at_fault(keys: [Size], sheet: Sheet) -> Bool {
   (every key in keys { key < sheet.openings.size }) and every key in 0..sheet.openings.size {
     keys.has(key) == not optimality.meets_dual_condition(sheet, key)
   }
+}
+
+spec fn is_a_run_at_fault(keys: [Size], sheet: Sheet) -> Bool {
+  keys.first() is some(first)
+    and first + keys.size <= sheet.openings.size
+    and (every at, key in keys { key == first + at })
+    and not run_optimality.is_settled(sheet, first, first + keys.size)
 }
 
 spec fn are_the_strips_out_of_reach(strips: [Size], sheet: Sheet) -> Bool {

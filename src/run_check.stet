@@ -5,6 +5,7 @@ import big { Integer }
 import ./check { dot }
 import ./exact { Sheet }
 import ./optimality { errors_of, values }
+import ./run_faults { is_clear }
 import ./run_optimality {
   is_out_of_reach, is_settled, meets_a_limit, removes_no_ink, saves_little, slope_of,
 }
@@ -38,12 +39,15 @@ fn is_key_within_limits(sheet: Sheet, key: Size) -> Bool {
 // Returns the first and last keys of a run that could be moved to reduce the error, and has no
 // shorter such run inside it. The openings are optimal if there's none.
 pub fn improvable_run(sheet: Sheet) -> (Size, Size)? {
+  proved require run_optimality.is_within_limits(sheet)
   require every effect in sheet.effects {
     every amount in effect { amount.sign() >= 0 }
   }
 
   claim if result is none { run_optimality.is_optimal(sheet) }
-  claim if result is some((first, last)) { first <= last < sheet.openings.size }
+  claim if result is some((first, last)) {
+    first <= last < sheet.openings.size and not is_settled(sheet, first, last + 1)
+  }
 
   errors = check.strip_errors(sheet)
   blank_error = dot(sheet.coverage, sheet.coverage)
@@ -82,6 +86,9 @@ spec fn Run.describes(self, sheet: Sheet) -> Bool {
   @first <= @last < sheet.openings.size
     and (any key in @first..=@last { sheet.openings[key].value() == @lowest.value() })
     and (any key in @first..=@last { sheet.openings[key].value() == @highest.value() })
+    and (every key in @first..=@last {
+      @lowest.value() <= sheet.openings[key].value() <= @highest.value()
+    })
     and @slope.value() == slope_of(sheet, @first, @last + 1)
     and 0 <= @least_curvature.value() <= run_optimality.curvature_of(sheet, @first, @last + 1)
 }
@@ -114,14 +121,18 @@ fn joined(left: Run, take right: Run) -> Run {
 
 fn can_improve(sheet: Sheet, run: Run, blank_error: Integer) -> Bool {
   proved require run.describes(sheet), blank_error.value() == run_optimality.blank_error(sheet)
-  claim result or is_settled(sheet, run.first, run.last + 1)
+  proved require run_optimality.is_within_limits(sheet)
+  claim result == not is_settled(sheet, run.first, run.last + 1)
 
   (pull, room) = (run.slope.abs(), room_to_move(sheet, run, is_up: run.slope.sign() < 0))
 
   // The true curvature takes a pass over the run's whole matrix, so it's kept for a run in doubt.
   is_in_doubt = saves_too_much(pull, run.least_curvature, room, blank_error)
   curvature = if is_in_doubt { curvature_of(sheet, run) } else { run.least_curvature }
-  if is_in_doubt and saves_too_much(pull, curvature, room, blank_error) { return true }
+  if is_in_doubt and saves_too_much(pull, curvature, room, blank_error) {
+    proof run_faults.best_move_helps(sheet, run.first, run.last + 1, run.slope, curvature, room)
+    return true
+  }
 
   proof run_optimality.little_saving_suffices(
     sheet,
@@ -135,9 +146,15 @@ fn can_improve(sheet: Sheet, run: Run, blank_error: Integer) -> Bool {
 
 // Returns how far the limits let the run move, or none if nothing stops it.
 fn room_to_move(sheet: Sheet, run: Run, is_up: Bool) -> Integer? {
-  proved require run.describes(sheet)
+  proved require run.describes(sheet), run_optimality.is_within_limits(sheet)
+  claim is_clear(sheet, run.first, run.last + 1, is_up, result)
   claim if result is some(room) {
-    meets_a_limit(sheet, run.first, run.last + 1, is_up, room.value())
+    room.value() >= 0 and meets_a_limit(sheet, run.first, run.last + 1, is_up, room.value())
+  }
+
+  prove run_optimality.is_key_within_limits(sheet, run.first)
+  prove if run.last + 1 < sheet.openings.size {
+    run_optimality.is_key_within_limits(sheet, run.last + 1)
   }
 
   var room: Integer? = if is_up { sheet.max.map(most => most.sub(run.highest)) } else { run.lowest }

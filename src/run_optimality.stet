@@ -52,7 +52,14 @@ spec fn moved(sheet: Sheet, key: Int, first: Int, end: Int, move: Int, parts: In
 }
 
 // Whether the key is within the limits after that move, and within a step of its left neighbor.
-spec fn stays_within(sheet: Sheet, key: Int, first: Int, end: Int, move: Int, parts: Int) -> Bool {
+pub spec fn stays_within(
+  sheet: Sheet,
+  key: Int,
+  first: Int,
+  end: Int,
+  move: Int,
+  parts: Int,
+) -> Bool {
   require 0 <= key < sheet.openings.size
 
   opening = moved(sheet, key, first, end, move, parts)
@@ -67,7 +74,7 @@ spec fn stays_within(sheet: Sheet, key: Int, first: Int, end: Int, move: Int, pa
 
 // Whether moving the run by `move / parts` keeps every key within the limits, and saves more than
 // 10^-12 of the squared error that a blank sheet has.
-spec fn move_helps(sheet: Sheet, first: Int, end: Int, move: Int, parts: Int) -> Bool {
+pub spec fn move_helps(sheet: Sheet, first: Int, end: Int, move: Int, parts: Int) -> Bool {
   require 0 <= first < end <= sheet.openings.size
 
   (effect, errors, strips) = (effect_of(sheet, first, end), errors_of(sheet), sheet.coverage.size)
