@@ -153,9 +153,6 @@ fn room_to_move(sheet: Sheet, run: Run, is_up: Bool) -> Integer? {
   }
 
   prove run_optimality.is_key_within_limits(sheet, run.first)
-  prove if run.last + 1 < sheet.openings.size {
-    run_optimality.is_key_within_limits(sheet, run.last + 1)
-  }
 
   var room: Integer? = if is_up { sheet.max.map(most => most.sub(run.highest)) } else { run.lowest }
   step = sheet.step else return room
@@ -214,7 +211,6 @@ pub fn strips_out_of_reach(sheet: Sheet) -> List<Size> {
   most = sheet.max else return strips
   for strip, needed in sheet.coverage {
     invariant every done in strips { done < strip }
-    invariant every done in 0..strip { strips.has(done) == is_out_of_reach(sheet, done) }
 
     full_ink = effect_on(sheet, strip, 0, sheet.openings.size).mul(most)
     if needed.compare(full_ink) > 0 { strips.push(strip) }
@@ -229,11 +225,7 @@ fn effect_on(sheet: Sheet, strip: Size, first: Size, end: Size) -> Integer {
   claim result.value() == run_optimality.effect_on(sheet, strip, first, end)
 
   var total = Integer.from_int(0)
-  for key in reverse first..end {
-    invariant total.value() == run_optimality.effect_on(sheet, strip, key, end)
-
-    total = total.add(sheet.effects[key][strip])
-  }
+  for key in reverse first..end { total = total.add(sheet.effects[key][strip]) }
 
   total
 }

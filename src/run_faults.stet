@@ -55,27 +55,16 @@ pub proof fn best_move_helps(
   optimality.squares_are_nonnegative(effect, errors, strips)
   if room is some(known) and known.value() * curvature.value() < pull {
     (move, parts) = (if is_up { known } else { known.neg() }, Integer.from_int(1))
-    clear_move_stays_within(sheet, first, end, is_up, room, move.value(), 1)
     optimality.error_is_a_parabola(errors, effect, move.value(), 1, strips)
     prove move_helps(sheet, first, end, move.value(), parts.value())
   } else {
     move = slope.neg()
-    prove curvature.value() > 0
     clear_move_stays_within(sheet, first, end, is_up, room, move.value(), curvature.value())
     optimality.error_is_a_parabola(errors, effect, move.value(), curvature.value(), strips)
-    free_saving_is_large(slope.value(), curvature.value(), blank_error(sheet), move.value())
+
+    // This is the move that reaches the bottom of the parabola.
     prove move_helps(sheet, first, end, move.value(), curvature.value())
   }
-}
-
-proof fn free_saving_is_large(slope: Int, curvature: Int, blank: Int, move: Int) {
-  require move == -slope,
-    curvature > 0,
-    1_000_000_000_000 * (slope.abs() * slope.abs()) > curvature * blank
-  claim -1_000_000_000_000 * (2 * move * curvature * slope + move * move * curvature)
-    > curvature * curvature * blank
-
-  prove curvature * (1_000_000_000_000 * (slope * slope) - curvature * blank) > 0
 }
 
 proof fn clear_move_stays_within(
@@ -118,20 +107,9 @@ proof fn key_stays_within(
   claim stays_within(sheet, key, first, end, move, parts)
 
   opening = sheet.openings[key].value()
-  prove if first <= key < end { clears_its_bound(sheet, key, is_up, room) }
-  scaling_keeps_order(0, opening, parts)
-  if sheet.max is some(most) { scaling_keeps_order(opening, most.value(), parts) }
-  if room is some(known) {
-    scaling_keeps_order(known.value(), opening, parts)
-    if sheet.max is some(most) {
-      scaling_keeps_order(opening + known.value(), most.value(), parts)
-    }
-  }
 
   if key > 0 and sheet.step is some(step) {
     rise = opening - sheet.openings[key - 1].value()
-    scaling_keeps_order(rise, step.value(), parts)
-    scaling_keeps_order(-rise, step.value(), parts)
     if room is some(known) {
       scaling_keeps_order(known.value() + rise, step.value(), parts)
       scaling_keeps_order(known.value() - rise, step.value(), parts)

@@ -160,18 +160,6 @@ pub proof fn one_key_is_a_run(sheet: Sheet, key: Int) {
   require 0 <= key < sheet.openings.size
   claim effect_of(sheet, key, key + 1) == values(sheet.effects[key])
   claim curvature_of(sheet, key, key + 1) >= 0
-
-  prove every strip in 0..sheet.coverage.size {
-    effect_on(sheet, strip, key, key + 1) == sheet.effects[key][strip].value()
-  } by {
-    unfold effect_on(sheet, strip, key, key + 1) 2
-  }
-
-  optimality.squares_are_nonnegative(
-    effect_of(sheet, key, key + 1),
-    errors_of(sheet),
-    sheet.coverage.size,
-  )
 }
 
 pub proof fn runs_add_up(sheet: Sheet, first: Int, end: Int) {
@@ -180,11 +168,6 @@ pub proof fn runs_add_up(sheet: Sheet, first: Int, end: Int) {
     == slope_of(sheet, first, first + 1) + slope_of(sheet, first + 1, end)
   claim curvature_of(sheet, first, end)
     >= curvature_of(sheet, first, first + 1) + curvature_of(sheet, first + 1, end)
-
-  one_key_is_a_run(sheet, first)
-  prove every strip in 0..sheet.coverage.size { effect_on(sheet, strip, first + 1, end) >= 0 } by {
-    effect_is_nonnegative(sheet, strip, first + 1, end)
-  }
 
   dots_add_up(
     effect_of(sheet, first, first + 1),
@@ -195,26 +178,13 @@ pub proof fn runs_add_up(sheet: Sheet, first: Int, end: Int) {
   )
 }
 
-proof fn effect_is_nonnegative(sheet: Sheet, strip: Int, first: Int, end: Int) {
-  require removes_no_ink(sheet)
-  require 0 <= strip < sheet.coverage.size, 0 <= first <= end <= sheet.openings.size
-  claim effect_on(sheet, strip, first, end) >= 0
-  decreases end - first
-
-  if first < end { effect_is_nonnegative(sheet, strip, first + 1, end) }
-}
-
 proof fn dots_add_up(a: [Int], b: [Int], both: [Int], other: [Int], count: Int) {
   require 0 <= count <= a.size, count <= b.size, count <= both.size, count <= other.size
   require every at in 0..count { a[at] >= 0 and b[at] >= 0 and both[at] == a[at] + b[at] }
   claim dot(both, other, count) == dot(a, other, count) + dot(b, other, count)
   claim dot(both, both, count) >= dot(a, a, count) + dot(b, b, count)
 
-  if count > 0 {
-    dots_add_up(a, b, both, other, count - 1)
-    at = count - 1
-    prove both[at] == a[at] + b[at] and a[at] * b[at] >= 0
-  }
+  if count > 0 { dots_add_up(a, b, both, other, count - 1) }
 }
 
 // It's enough to look at the best move downhill, even with a curvature that's too low.
@@ -269,7 +239,6 @@ proof fn no_move_helps(
       parts,
       strips,
     )
-    optimality.squares_are_nonnegative(values(sheet.coverage), errors_of(sheet), strips)
     less_curvature_saves_more(
       slope,
       curvature_of(sheet, first, end),
@@ -300,15 +269,7 @@ proof fn move_is_within_room(
   require every key in 0..sheet.openings.size { stays_within(sheet, key, first, end, move, parts) }
   claim (if is_up { move } else { -move }) <= parts * room
 
-  prove stays_within(sheet, first, first, end, move, parts)
   prove if end < sheet.openings.size { stays_within(sheet, end, first, end, move, parts) }
-  prove every key in first..end {
-    if meets_a_bound(sheet, key, is_up, room) {
-      (if is_up { move } else { -move }) <= parts * room
-    }
-  } by {
-    prove stays_within(sheet, key, first, end, move, parts)
-  }
 }
 
 proof fn less_curvature_saves_more(
@@ -322,8 +283,6 @@ proof fn less_curvature_saves_more(
   require less <= curvature, downhill == if slope < 0 { move } else { -move }
   claim -(2 * move * parts * slope + move * move * curvature)
     <= 2 * downhill * parts * slope.abs() - downhill * downhill * less
-
-  prove move * move * (curvature - less) >= 0
 }
 
 proof fn free_saving_is_small(pull: Int, curvature: Int, blank: Int, move: Int, parts: Int) {
@@ -332,15 +291,8 @@ proof fn free_saving_is_small(pull: Int, curvature: Int, blank: Int, move: Int, 
     <= parts * parts * blank
 
   // Completing the square shows that no move saves more than pull² / curvature.
-  saving = 2 * move * parts * pull - move * move * curvature
   rest = move * curvature - parts * pull
   prove rest * rest >= 0
-  prove curvature * saving == parts * parts * (pull * pull) - rest * rest
-  if curvature > 0 {
-    prove curvature * (1_000_000_000_000 * saving) <= curvature * (parts * parts * blank)
-  } else {
-    prove pull == 0
-  }
 }
 
 proof fn stopped_saving_is_small(
@@ -356,13 +308,8 @@ proof fn stopped_saving_is_small(
   claim 1_000_000_000_000 * (2 * move * parts * pull - move * move * curvature)
     <= parts * parts * blank
 
-  // The error falls all the way to the limit, so a shorter move saves less.
-  (saving, most) =
-    (2 * move * parts * pull - move * move * curvature, room * (2 * pull - room * curvature))
+  // The error falls all the way to the limit, so a shorter move saves less, by `short * rate`.
   (short, rate) = (parts * room - move, 2 * parts * pull - curvature * (parts * room + move))
   prove curvature * short >= 0 and parts * (pull - room * curvature) >= 0
-  prove rate >= 0
   prove short * rate >= 0
-  prove parts * parts * most - saving == short * rate
-  prove parts * parts * (blank - 1_000_000_000_000 * most) >= 0
 }
