@@ -101,9 +101,9 @@ fn Search.proposal(self) -> List<Amount?> {
   gains = @gains()
   for at, key in @keys {
     wants_more = gains[at] > least_gain * key.length * @need_length
-    if wants_more and key.hold == :at_max and @limits.max is none { fail Overflow {} }
-
     opening = Amount.of(max(@opening(key), 0.0)) else fail Overflow {}
+    if wants_more and opening == F64.max_value() and @limits.max is none { fail Overflow {} }
+
     has_ink = @level(key) * key.length >= least_level * @need_length
     openings.push(if has_ink or wants_more { opening } else { none })
   }

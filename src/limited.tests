@@ -36,6 +36,7 @@ test "a feeble key that's needed goes as far as the limits allow" {
 
 test "an answer that's too large for a float is refused, unless there's a maximum" {
   expect solved([[1e-300]], [1e300], Limits { step: 1.0 }) fails Overflow {}
+  expect solved([[0.0, 1e-315]], [3.0], Limits { step: 1.0 }) fails Overflow {}
   expect solved([[1e-300]], [1e300], Limits { max: 1.0 }) == [1.0]
 }
 
