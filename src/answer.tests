@@ -118,3 +118,9 @@ test "a key whose opening is far smaller than a step isn't lost beside its neigh
 
   expect fit(job).is_optimal()
 }
+
+test "a key that's tied to far stronger keys on both sides can still come down" {
+  rows: List<List<Amount>> = [[2e30, 0.0, 1.0, 1e-30, 1e30, 0.0], [0.0, 1e-4, 2.0, 1e-30, 0.0, 2.0]]
+  answer = fit(Job { ..job_of(rows, [8.0, 8.0]), limits: Limits { step: 2.0 } })
+  expect answer.is_optimal() and answer.strips.all(strip => strip.error.abs() < 1e-12)
+}

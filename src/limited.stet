@@ -30,7 +30,17 @@ fn unlimited_answer(job: Job) -> List<Amount>? {
 // A float counts this many steps exactly, with room to spare.
 const most_steps = 1e12
 
-type Hold = shut | at_max
+// A block that's held in place is at no limit, and only waits until it has a reason to move.
+type Hold = shut | at_max | in_place
+
+// Whether releasing the hold lets its block move up, for a `way` of 1, or down, for -1.
+fn Hold.opens_toward(self, way: F64) -> Bool {
+  match self {
+    :shut => way > 0.0
+    :at_max => way < 0.0
+    :in_place => true
+  }
+}
 
 // How a key stands to its left neighbor, and how many steps above it that is.
 table Tie | steps: F64 {
@@ -89,8 +99,12 @@ fn Search.new(job: Job) -> Search {
 
 fn Search.run(edit self) {
   for _ in 0..max_rounds_per_key * @keys.size {
-    release = @most_helpful_release() else return
-    @apply(release)
+    if @most_helpful_release() is some(release) {
+      @apply(release)
+    } else {
+      @cut_out(@trapped_run() else return)
+    }
+
     @settle()
   }
 }
@@ -167,7 +181,9 @@ fn Search.releases(self, block: Run) -> List<(Change, Run, F64)> {
   var releases = List<(Change, Run, F64)>()
   anchor = @anchor(block)
   if @keys[anchor].hold is some(hold) {
-    releases.push((:hold(anchor, none), block, if hold == :shut { 1.0 } else { -1.0 }))
+    for way in [1.0, -1.0] {
+      if hold.opens_toward(way) { releases.push((:hold(anchor, none), block, way)) }
+    }
   }
 
   for at in block.first + 1..block.end {
@@ -184,6 +200,52 @@ fn Search.releases(self, block: Run) -> List<(Change, Run, F64)> {
   releases
 }
 
+// Returns a run inside a block that could reduce the error if it were cut out. In exact arithmetic,
+// some single release would help too. But that may also move a far stronger key, whose rounding
+// hides the gain.
+fn Search.trapped_run(self) -> Run? {
+  gains = @gains()
+  for first in 0..@keys.size {
+    var gain = Wide(0.0), length = Wide(0.0), hold: Hold? = none
+    for at in first..@block_at(first).end {
+      key = @keys[at]
+      gain = gain.plus(Wide(gains[at], key.effect.exponent))
+      length = length.plus(Wide(key.length, key.effect.exponent))
+      hold = hold else key.hold
+      if length.fraction == 0.0 { continue }
+
+      rate = gain.over(length).to_float()
+      way = rate.sign()
+      is_blocked = way * @keys[first].tie.steps > 0.0
+        or (@keys.get(at + 1) is some(next) and way * next.tie.steps < 0.0)
+        or (hold is some(held) and not held.opens_toward(way))
+      if rate.abs() > least_gain * @need_length and not is_blocked {
+        return Run { first, end: at + 1 }
+      }
+    }
+  }
+
+  none
+}
+
+// Makes the run a free block. The rest of its block is held, since the pieces on its two sides may
+// be too alike to be solved for apart.
+fn Search.cut_out(edit self, run: Run) {
+  block = @block_at(run.first)
+  @remove_block(run.first)
+  for edit key in @keys[run.first..run.end] { key.hold = none }
+  @keys[run.first].tie = :loose
+  if run.end < block.end { @keys[run.end].tie = :loose }
+
+  for rest in [Run { ..block, end: run.first }, Run { ..block, first: run.end }] {
+    if rest.first == rest.end { continue }
+    anchor = @anchor(rest)
+    if @keys[anchor].hold is none { @keys[anchor].hold = :in_place }
+  }
+
+  @add_block(run.first)
+}
+
 // Moves the free blocks toward their best fit. Each limit that's met on the way becomes a tie or a
 // hold, and the blocks that are left are solved for again.
 fn Search.settle(edit self) {
@@ -191,7 +253,7 @@ fn Search.settle(edit self) {
     moves = @best_moves()
     stop = @stops(moves).min_by(each => (each.share.exponent, each.share.fraction))
     share = stop?.share else Wide(1.0)
-    for at, edit key in @keys { key.base += moves[at].times_as_float(share) }
+    for at, edit key in @keys { key.base += moves[at].times(share).to_float() }
     @apply(stop?.change else return)
   }
 }
@@ -216,14 +278,14 @@ fn Search.stops(self, moves: [Wide]) -> List<Stop> {
   var stops = List<Stop>()
   step = @limits.step else 0.0
   for at, key in @keys {
-    headroom = key.steps.mul_add(-step, @held_opening(:at_max)) - key.base
+    headroom = key.steps.mul_add(-step, @ceiling()) - key.base
     add_stop(edit stops, :hold(at, :shut), @opening(key), moves[at].negated())
     add_stop(edit stops, :hold(at, :at_max), headroom, moves[at])
     if at == 0 or key.tie != :loose or @limits.step is none { continue }
 
     left = @keys[at - 1]
     (steps, rise) = (key.steps - left.steps, key.base - left.base)
-    climb = moves[at].minus(moves[at - 1])
+    climb = moves[at].plus(moves[at - 1].negated())
     add_stop(edit stops, :tie(at, :above), (1.0 - steps) * step - rise, climb)
     add_stop(edit stops, :tie(at, :below), (1.0 + steps) * step + rise, climb.negated())
   }
@@ -240,12 +302,7 @@ fn add_stop(edit stops: List<Stop>, change: Change, room: F64, approach: Wide) {
   if share.exponent <= 0 { stops.push(Stop { change, share }) }
 }
 
-fn Search.held_opening(self, hold: Hold) -> F64 {
-  match hold {
-    :shut => 0.0
-    :at_max => @limits.max else F64.max_value()
-  }
-}
+fn Search.ceiling(self) -> F64 { @limits.max else F64.max_value() }
 
 fn Search.apply(edit self, change: Change) {
   match change {
@@ -303,8 +360,8 @@ fn Search.clear_below(edit self, position: Size, end: Size) {
 fn Search.align(edit self, block: Run) {
   anchor = @anchor(block)
   var base = @keys[anchor].base, steps = @keys[anchor].steps
-  if @keys[anchor].hold is some(hold) {
-    base = @held_opening(hold)
+  if @keys[anchor].hold is some(hold) and hold != :in_place {
+    base = if hold == :shut { 0.0 } else { @ceiling() }
     steps = 0.0
   }
 

@@ -15,22 +15,24 @@ pub fn Wide.new(number: F64, exponent: Int = 0) -> Wide {
 
 pub fn Wide.negated(self) -> Wide { Wide { ..self, fraction: -@fraction } }
 
-pub fn Wide.minus(self, other: Wide) -> Wide {
+pub fn Wide.plus(self, other: Wide) -> Wide {
   exponent = max(@exponent, other.exponent)
   Wide(
-    @fraction.ldexp(@exponent - exponent) - other.fraction.ldexp(other.exponent - exponent),
+    @fraction.ldexp(@exponent - exponent) + other.fraction.ldexp(other.exponent - exponent),
     exponent,
   )
+}
+
+pub fn Wide.times(self, other: Wide) -> Wide {
+  Wide(@fraction * other.fraction, @exponent + other.exponent)
 }
 
 pub fn Wide.over(self, other: Wide) -> Wide {
   Wide(@fraction / other.fraction, @exponent - other.exponent)
 }
 
-pub fn Wide.times_as_float(self, other: Wide) -> F64 {
-  (@fraction * other.fraction).ldexp(@exponent + other.exponent)
-}
+pub fn Wide.to_float(self) -> F64 { @fraction.ldexp(@exponent) }
 
-expect Wide(3.0, 2000).minus(Wide(1.0, 2001)) == Wide(1.0, 2000)
-expect Wide(0.0).minus(Wide(1.0, -2000)) == Wide(1.0, -2000).negated()
-expect Wide(6.0).over(Wide(2.0, 2000)).times_as_float(Wide(1.0, 2000)) == 3.0
+expect Wide(3.0, 2000).plus(Wide(-1.0, 2001)) == Wide(1.0, 2000)
+expect Wide(0.0).plus(Wide(-1.0, -2000)) == Wide(1.0, -2000).negated()
+expect Wide(6.0).over(Wide(2.0, 2000)).times(Wide(1.0, 2000)).to_float() == 3.0
