@@ -124,3 +124,12 @@ test "a key that's tied to far stronger keys on both sides can still come down" 
   answer = fit(Job { ..job_of(rows, [8.0, 8.0]), limits: Limits { step: 2.0 } })
   expect answer.is_optimal() and answer.strips.all(strip => strip.error.abs() < 1e-12)
 }
+
+test "a key that's coming down stops at a far stronger key's tiny opening, and not at 0" {
+  var job = Job { ..small_job(4294967295, 5, 6), limits: Limits { step: 2.0 } }
+  for key, strength in [1.0, 1.0, 1e-4, 1e30, 1e-4, 1e30] {
+    job.effects[key] = job.effects[key].map(amount => amount * strength)
+  }
+
+  expect fit(job).is_optimal()
+}

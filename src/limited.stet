@@ -30,6 +30,11 @@ fn unlimited_answer(job: Job) -> List<Amount>? {
 // A float counts this many steps exactly, with room to spare.
 const most_steps = 1e12
 
+// Two limits are too close to tell apart if their distances differ by less than this share. Each
+// new look gains that many digits, and this many looks cover the range of a float.
+const close_call = 1e-12
+const most_looks = 54
+
 // A block that's held in place is at no limit, and only waits until it has a reason to move.
 type Hold = shut | at_max | in_place
 
@@ -251,11 +256,31 @@ fn Search.cut_out(edit self, run: Run) {
 fn Search.settle(edit self) {
   loop {
     moves = @best_moves()
-    stop = @stops(moves).min_by(each => (each.share.exponent, each.share.fraction))
-    share = stop?.share else Wide(1.0)
-    for at, edit key in @keys { key.base += moves[at].times(share).to_float() }
+    stop = @first_stop(moves)
+    @move(moves, stop?.share else Wide(1.0))
     @apply(stop?.change else return)
   }
+}
+
+// Returns the limit that the moves meet first. If two are too close to tell apart, this goes almost
+// all the way and looks again, since the gap between them may be a strong key's whole opening.
+fn Search.first_stop(edit self, moves: [Wide]) -> Stop? {
+  var looks = 0
+  loop {
+    stops = @stops(moves)
+    first = try stops.min_by(stop => (stop.share.exponent, stop.share.fraction))
+    looks += 1
+    if first.share.fraction == 0.0 or looks == most_looks { return first }
+
+    rivals = stops.count(stop => stop.share.over(first.share).to_float() < 1.0 + close_call)
+    if rivals == 1 { return first }
+    @move(moves, first.share.times(Wide(1.0 - close_call)))
+    for run in @free.map(block => block.run) { @align(run) }
+  }
+}
+
+fn Search.move(edit self, moves: [Wide], share: Wide) {
+  for at, edit key in @keys { key.base += moves[at].times(share).to_float() }
 }
 
 // Returns how far each key is from the free blocks' least-squares fit.
