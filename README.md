@@ -26,40 +26,75 @@ That prints:
     Optimal: opening a shut key, or nudging an open one either way, can't reduce the error.
     Alike group 1: the data can't tell keys 4 and 5 apart. Don't trust the split between them.
 
+## Openings that the press can reach
+`--max` says how far a key can open, and `--step` how far two neighbors can differ. Each takes a number above 0, in the units of the openings, and either can be used alone.
+
+    tmp/inkkeys --max 60 --step 50 examples/press.txt examples/job.txt
+
+That prints:
+
+    Key  Opening
+      1  60.0000  at max, at step limit
+      2  10.0000  at step limit
+      3  8.92858
+      4  12.1632  alike group 1
+      5  60.0000  at max, alike group 1
+      6  32.6025
+
+    Strip   Needed  Delivered     Error
+        1  60.0000    44.1786  -15.8214
+        2   5.0000    21.0504  +16.0504
+        3  20.0000    15.5735   -4.4265
+        4  30.0000    30.4828   +0.4828
+        5  35.0000    34.8184   -0.1816
+        6  30.0000    30.0381   +0.0381
+
+    Optimal: within the limits, moving a key or a run of neighboring keys either way can't reduce the error.
+    Out of reach: even with every key at max, too little ink gets to strip 1.
+    Alike group 1: the data can't tell keys 4 and 5 apart. Don't trust the split between them.
+
 ## Using it
-`inkkeys [--alike PERCENT] [--full] SPREAD COVERAGE`
+`inkkeys [--alike PERCENT] [--max OPENING] [--step OPENING] [--full] SPREAD COVERAGE`
 
 - **SPREAD** has a row for each strip and a column for each key: the ink that an opening of 1 delivers there. There needn't be as many keys as strips.
 - **COVERAGE** has a number for each strip, in one row or one column. `-` reads standard input.
 - A row's numbers are separated by spaces or by commas, and `#` starts a comment. Any units will do, if both files measure ink in the same one.
+- Decimals take a point. "0,5" is two numbers.
 - A strip's error is the ink that it gets minus the ink that it needs.
-- Numbers are rounded to about six digits. The check is made before that, on the openings that `--full` prints.
+- Numbers are rounded to about six digits. The check is made before that, on the openings that `--full` prints, and those meet the limits exactly.
+- With limits, the answer has the least squared error of all settings within them. A key that delivers no ink gets the least opening that `--step` allows. A strip that's out of reach needs more ink supply.
 
-The exit code is 0 for an optimal answer, with or without flags, 1 for one that failed the check, 2 for bad input and 3 if the output was lost. A closed pipe ends it with 141. A press of 64 keys takes about 10 ms, and 1,000 keys by 1,000 strips take about 3 s.
+The exit code is 0 for an optimal answer, with or without flags, 1 for one that failed the check, 2 for bad input and 3 if the output was lost. A closed pipe ends it with 141. A press of 64 keys takes about 10 ms, and 1,000 keys by 1,000 strips take about 3 s. With limits, those take about 15 ms and 6 s.
 
 **Optimal** means that no move of any one key saves more than 10⁻¹⁸ of the squared error that a blank sheet has. The check uses exact arithmetic, and shares none of it with the solver.
+
+**Optimal within the limits** means that no run of one or more neighboring keys, moved up or down by one amount that the limits allow, saves more than 10⁻¹² of that error. The tolerance is looser because the error still slopes at a limit, so an opening's last digit counts for more.
 
 **Alike** keys are those whose patterns across the strips, leaving strength aside, differ by 2% or less. A key that a blend of others can imitate that closely is flagged too, with the keys that the blend needs (NOTES.md has the limits). Set `--alike` to how precisely the matrix was measured, from 0.01 to 100.
 
 ## What's proved, and what's tested
 Proved, for every job that gets an answer:
-- The check is made on the job's own numbers and the answer's openings, each taken as the shortest decimal that prints it.
-- When the check passes an answer, no move of any one key, of any size and in either direction, reduces the error by more than the tolerance. Every answer goes through that check.
-- The check rejects exactly the keys that break the dual conditions by more than the tolerance. The report has a verdict that begins with "Optimal" if there are none, and otherwise with "NOT OPTIMAL".
+- The check is made on the job's own numbers, its limits and the answer's openings, each taken as the shortest decimal that prints it.
+- Without limits, when the check passes an answer, no move of any one key, of any size and in either direction, reduces the error by more than the tolerance. It rejects exactly the keys that break the dual conditions by more than the tolerance.
+- With limits, when the check passes an answer, no move of any run of neighbors that stays within the limits reduces the error by more than the tolerance. When it rejects one, the keys that it picks are a run that has such a move.
+- Every answer goes through its check. The report has a verdict that begins with "Optimal" if no key was rejected, and otherwise with "NOT OPTIMAL".
+- The answer's strips that are out of reach are exactly those that need more than they'd get with every key at the maximum.
 - The answer has every strip, in order, with what it needs. Its ink and its error are the exact ones for the openings, each rounded once to a float.
 - Any two keys whose patterns measure as alike are in one group, under their own numbers. So are any two that the search for blends links.
 - No group is larger than those links make it: however it's cut in two, a linked pair is parted. A group has two or more keys, in order, which all deliver ink, and no key is in two groups.
-- A run that gets to its end prints just the report on the job that was read, with that job's answer and groups. It chooses exit code 0 if the check passed, and otherwise 1.
+- A run that gets to its end prints just the report on the job that was read, under the options' limits, with that job's answer and groups. It chooses exit code 0 if the check passed, and otherwise 1.
 
 Checked on every run:
 - No opening is negative. The type that holds an opening has no room for one that is.
-- That the solver reached the optimum. The solver itself isn't proved.
+- No opening is above the maximum, and no two neighbors differ by more than the step. That test is proved to be exact, and an answer that failed it would stop the program before anything is printed.
+- That the solver reached the optimum. Neither solver is proved.
 
 Only tested:
 - That a valid job gets an answer at all.
 - The solver, against trying every choice of open keys, on jobs made from known openings, and on nearly singular and very large presses. The check passes almost any split between two nearly equal keys, so it's only tested that keys which aren't flagged get the right one.
+- The solver for limits, against trying every way that the keys can meet them, and with keys of very different strengths. That a key with no ink gets the least opening is only tested too.
 - Working out a key's pattern, measuring how alike two are, and which keys the search for blends links. The groups are compared with a plain version of the rules, a blend that's planted among other keys has to be found exactly, and any key on which two equally good answers disagree has to be flagged.
-- The thresholds for flags and for a shut key, each from just above and just below.
+- The thresholds for flags, for a shut key, for `at max` and for `at step limit`, each from just above and just below.
 - Reading the options and the files, and handing the exit code to the system.
-- The report's text, apart from the verdict's first words. Its tables are read back and compared with the answer and the groups, in many units.
+- The report's text, apart from the verdict's first words. That includes a key's notes and the line about strips that are out of reach. Its tables are read back and compared with the answer and the groups, in many units.
 - Stet's own conversions between floats and decimal digits, which the proofs take as given. A script checks the built program's output against its input files in exact fractions.

@@ -29,12 +29,14 @@ const example_press: Str = embed "../examples/press.txt"
 const example_job: Str = embed "../examples/job.txt"
 const readme: Str = embed "../README.md"
 
-test "the example prints what README.md says it does" with scenarios {
+test "the examples print what README.md says they do" with scenarios {
   with_files(example_press, example_job, () => {
-    ran = run_command("press job")
+    options = each("", "--max 60 --step 50 ")
+    ran = run_command("{options}press job")
+    command = "inkkeys {options}examples/press.txt examples/job.txt"
     indented = ran.stdout.lines().map(line => if line.is_empty() { "" } else { "    {line}" })
     expect ran.exit_code == 0
-    expect readme.contains("That prints:\n\n{indented.join("\n")}\n\n## ")
+    expect readme.contains("{command}\n\nThat prints:\n\n{indented.join("\n")}\n\n## ")
   })
 }
 
