@@ -1,14 +1,15 @@
 # Notes
 
 ## Open questions about the spec
-- **Is a feeble key shut when a limit is all that holds it back?** Taken as no. A key with next to no ink that would help by opening further stays at the limit, since that leaves the least error. So a blocked key that's measured as 10⁻²⁰ is `at max`, like one that's measured as 0.0001. The alternative is to shut it wherever `--step` allows.
+- **What if the nearest clicks would break `--max` or `--step`?** Taken as: rule 1 wins, and just then a key gets a click that isn't its nearest. With `--max 100 --click 6`, a key at 100 gets 16 clicks (96), and not 17 (102). The report doesn't mark such a key. The alternative is to refuse a limit that isn't a whole number of clicks, since only such a limit can clash.
 
 ## Rules that must always hold
-1. No opening is ever negative or above `--max`, and no two neighbors differ by more than `--step`. This is exact for the openings that `--full` prints.
+1. No opening is ever negative or above `--max`, and no two neighbors differ by more than `--step`. This is exact for the openings that `--full` prints, with `--click` too.
 2. An answer is called optimal only if a separate check finds that opening a shut key, or nudging an open one either way, can't reduce the error. With `--max` or `--step`, it has to find that no run of neighbors can move, within the limits, to reduce the error.
 3. Keys that the data can't tell apart are flagged together, so I never trust an arbitrary split.
-4. The error shown for a strip is what the openings really leave there.
+4. The error shown for a strip is what the openings really leave there. With `--click`, those are the rounded openings.
 5. A mistake in a file is refused with its place, and never turned into an answer.
+6. With `--click`, every opening is its number of clicks times the size, to 15 digits.
 
 ## Other rules that a user would notice
 - There's no upper limit on an opening unless `--max` gives one.
@@ -19,10 +20,15 @@
 - A blend doesn't flag a key whose own part in it is under 0.1% of the ink that's moved, taken as the root of the sum of the moves' squares.
 - A key that a blend imitates is grouped with enough of the blend's keys to cancel its ink, the larger parts first. What they leave is within the `--alike` share of the ink that's moved, or 0.1% if that's more. So about that little can still move between two groups, or to a key that isn't flagged.
 - A key that delivers no ink is marked so, and is in no group. It gets the least opening that `--step` allows, given the keys that do deliver, and is shut without `--step`.
-- A key whose ink would be under 10⁻¹² of the job's gets that least opening too, unless it's held back by a limit.
+- A key whose ink would be under 10⁻¹² of the job's gets that least opening too. But a feeble key that only a limit holds back stays at that limit.
 - Limits that the answer without them already meets change no opening.
+- `--click` rounds the openings that the lines above give, including those of keys with no ink. One that's just halfway goes up, if the limits allow.
+- With `--click`, each limit counts as the whole clicks that fit in it. Keys that are then too far apart meet halfway, which can open a shut key, or move a key by several clicks on a long ramp. So a click that's larger than `--step` gives all keys one opening, and one that's larger than `--max` shuts them all.
+- A key that stops at the last whole click short of a limit isn't `at max` or `at step limit`.
+- With `--click`, `--full` prints every digit of the clicks times the size, even more than a float holds.
+- The 1,000,000 clicks that a key may need are counted after rounding. More are refused even if the answer fails the check.
 - A key's notes come in this order: `shut`, `at max`, `at step limit`, `delivers no ink`, `alike group N`. Only an opening of 0 is `shut`. `at max` and `at step limit` allow for rounding of 10⁻¹² of the opening, or of the higher of the two neighbors.
 - A strip is out of reach if it needs more than it would get with every key at `--max`, by however little. That doesn't change the exit code.
-- An answer that fails the check is still printed, with "NOT OPTIMAL" and the keys at fault. With limits, those are the keys of one run, which has no shorter run at fault inside it.
-- Numbers, including the limits, are read as 64-bit floats, so digits past about the 15th are rounded, and a positive number under about 10⁻³²⁴ is read as 0. A key whose opening wouldn't fit in one is left shut if the others can do as well. Otherwise an answer that's too large is refused.
+- An answer that fails the check is still printed, with "NOT OPTIMAL" and the keys at fault, and is still rounded to clicks. With limits, those are the keys of one run, which has no shorter run at fault inside it.
+- Numbers, including the limits and the click, are read as 64-bit floats, so digits past about the 15th are rounded, and a positive number under about 10⁻³²⁴ is read as 0. A key whose opening wouldn't fit in one is left shut if the others can do as well. Otherwise an answer that's too large is refused, as is one that rounding to clicks makes too large.
 - A line ends at LF, CR LF or a lone CR.
