@@ -3,8 +3,8 @@
 import big { Integer }
 import ./job { Amount, Job, Limit, Limits }
 
-// Effects, openings and limits are counted in units of 10^-places. Coverage, like any other amount
-// of ink, is counted in units of an effect times an opening, 10^-2*places.
+// Effects, openings, limits and the click are counted in units of 10^-places. Coverage, like any
+// other amount of ink, is counted in units of an effect times an opening, 10^-2*places.
 pub data Sheet {
   places: Size,
   coverage: List<Integer>,
@@ -12,6 +12,7 @@ pub data Sheet {
   openings: List<Integer>,
   max: Integer?,
   step: Integer?,
+  click: Integer?,
 } where openings.size == effects.size, every effect in effects { effect.size == coverage.size }
 
 // Whether the sheet has exactly the job's numbers and these openings, each in its place.
@@ -22,6 +23,7 @@ pub spec fn Sheet.holds(self, job: Job, openings: [Amount]) -> Bool {
     and every key, effect in job.effects { are_in_units(@effects[key], effect, @places) }
     and is_limit_in_units(@max, job.limits.max, @places)
     and is_limit_in_units(@step, job.limits.step, @places)
+    and is_limit_in_units(@click, job.click, @places)
 }
 
 spec fn is_limit_in_units(count: Integer?, limit: Limit?, places: Int) -> Bool {
@@ -58,6 +60,7 @@ pub fn sheet_of(job: Job, openings: [Amount]) -> Sheet {
 
   if job.limits.max is some(most) { places = max(places, places_needed([most])) }
   if job.limits.step is some(step) { places = max(places, places_needed([step])) }
+  if job.click is some(click) { places = max(places, places_needed([click])) }
 
   Sheet {
     places,
@@ -66,6 +69,7 @@ pub fn sheet_of(job: Job, openings: [Amount]) -> Sheet {
     openings: all_in_units(openings, places),
     max: job.limits.max.map(most => in_units(most, places)),
     step: job.limits.step.map(step => in_units(step, places)),
+    click: job.click.map(click => in_units(click, places)),
   }
 }
 

@@ -18,6 +18,7 @@ pub data Job {
   coverage: List<Amount>,       // What each strip needs.
   effects: List<List<Amount>>,  // For each key, what an opening of 1 delivers to each strip.
   limits: Limits = Limits {},
+  click: Limit? = none,  // The opening that one click of a key's dial gives.
 } where every effect in effects { effect.size == coverage.size }
 
 test "an amount can't be negative, however slightly, or anything but finite" {
