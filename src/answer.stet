@@ -1,7 +1,9 @@
 // The solver proposes the openings, and the check decides whether they're optimal.
+import big { Integer }
 import ./check
+import ./dial
 import ./exact { Sheet }
-import ./job { Amount, Job }
+import ./job { Amount, Clicks, Job }
 import ./limited
 import ./optimality
 import ./run_check
@@ -10,9 +12,16 @@ import ./solver { Overflow }
 
 pub data Strip { needed: Amount, delivered: F64, error: F64 }
 
+// What to set on the keys' dials, and the float that's nearest to each opening that it gives.
+pub data Dials { clicks: List<Clicks>, openings: List<Amount> }
+
 // Only `fit` can make one, so no answer skips the check.
 pub type Answer {
+  // These are the ones that were checked, before any rounding to clicks.
   pub readonly openings: List<Amount>,
+  // Only a job with a click has these.
+  pub readonly dials: Dials?,
+  // What the dials leave on the sheet, or else what the openings do.
   pub readonly strips: List<Strip>,
   pub readonly improvable_keys: List<Size>,
   // The strips that --max leaves short, whatever the openings.
@@ -58,12 +67,49 @@ pub fn fit(job: Job) -> Answer {
   // Every strip is there, in order, with what it needs and what the openings leave on it.
   claim if succeeds {
     result.strips.size == job.coverage.size
-      and are_true_strips(result.strips, job, exact.sheet_of(job, result.openings))
+      and are_true_strips(
+        result.strips,
+        job,
+        as_set(exact.sheet_of(job, result.openings), result.dials),
+      )
   }
 
   openings = if job.limits.has_any() { limited.solve(job) } else { solver.solve(job) }
   sheet = exact.sheet_of(job, openings)
   if not run_check.is_within_limits(sheet) { panic("the solver keeps within the limits") }
+
+  improvable_keys = if job.limits.has_any() {
+    keys_of_improvable_run(sheet)
+  } else {
+    check.improvable_keys(sheet)
+  }
+
+  out_of_reach = run_check.strips_out_of_reach(sheet)
+  dials = if sheet.click is some(click) { some(dials_for(sheet, click)) } else { none }
+  strips = strips_of(job, as_set(sheet, dials))
+  Answer { openings, dials, strips, improvable_keys, out_of_reach }
+}
+
+fn dials_for(sheet: Sheet, click: Integer) -> Dials {
+  clicks = dial.clicks_for(sheet, click)
+  var openings = List<Amount>()
+  for count in clicks {
+    openings.push(sheet.opening_as_float(click.mul_int(count)) else fail Overflow {})
+  }
+
+  Dials { clicks, openings }
+}
+
+// Returns the sheet with the openings that the operator will set.
+fn as_set(take sheet: Sheet, dials: Dials?) -> Sheet {
+  if dials is some(rounded) { sheet.dialed(rounded.clicks) } else { sheet }
+}
+
+fn strips_of(job: Job, sheet: Sheet) -> List<Strip> {
+  proved require sheet.coverage.size == job.coverage.size
+  claim if succeeds {
+    result.size == job.coverage.size and are_true_strips(result, job, sheet)
+  }
 
   var strips = List<Strip>()
   for strip, error in check.strip_errors(sheet) {
@@ -76,13 +122,7 @@ pub fn fit(job: Job) -> Answer {
     })
   }
 
-  improvable_keys = if job.limits.has_any() {
-    keys_of_improvable_run(sheet)
-  } else {
-    check.improvable_keys(sheet)
-  }
-
-  Answer { openings, strips, improvable_keys, out_of_reach: run_check.strips_out_of_reach(sheet) }
+  strips
 }
 
 fn keys_of_improvable_run(sheet: Sheet) -> List<Size> {

@@ -133,3 +133,33 @@ test "a key that's coming down stops at a far stronger key's tiny opening, and n
 
   expect fit(job).is_optimal()
 }
+
+test "with a click, the strips are what the rounded openings leave, and the rest is unchanged" (
+  seed: u32,
+  strips: Few,
+  keys: Few,
+) {
+  limits = if each(true, false) { small_limits(seed) } else { Limits {} }
+  (job, click) = (Job { ..small_job(seed, strips, keys), limits }, each(0.125, 0.75, 1.0, 2.5))
+  (plain, rounded) = (fit(job), fit(Job { ..job, click }))
+  expect plain.dials is none
+  expect rounded.openings == plain.openings and rounded.out_of_reach == plain.out_of_reach
+  expect rounded.is_optimal()
+
+  // These clicks are exact as floats, and so is all that follows from them.
+  dials = rounded.dials else panic("a job with a click has dials")
+  expect dials.openings == dials.clicks.map(count => F64(count) * click)
+  expect samples.are_within(limits, dials.openings)
+  for at, strip in rounded.strips {
+    ink = math.dot(job.effects.map(effect => effect[at]), dials.openings)
+    expect strip
+      == Strip { needed: job.coverage[at], delivered: ink, error: ink - job.coverage[at] }
+  }
+}
+
+test "an opening or its ink that rounding makes too large for a float is refused" {
+  (strength, needed, click) = each((0.1, 1.7e307, 1e308), (10.0, 1.7e308, 1e307))
+  job = job_of([[strength]], [needed])
+  expect fit(job).is_optimal()
+  expect fit(Job { ..job, click }) fails Overflow {}
+}

@@ -5,11 +5,7 @@
 // Where the nearest clicks do meet the limits, that still ends at them.
 import big { Integer }
 import ./exact { Sheet }
-
-// A key that needs more than this means that the click is in the wrong units.
-pub const max_clicks = 1_000_000
-
-pub type Clicks = Int where 0 <= it <= max_clicks
+import ./job { Clicks, max_clicks }
 
 pub data TooManyClicks { key: Size }
 

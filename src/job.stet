@@ -6,6 +6,11 @@ pub type Amount = F64 where 0.0 <= it <= F64.max_value()
 
 pub type Limit = F64 where 0.0 < it <= F64.max_value(), "has to be a finite number above 0"
 
+// A key that needs more than this means that the click is in the wrong units.
+pub const max_clicks = 1_000_000
+
+pub type Clicks = Int where 0 <= it <= max_clicks
+
 // What the press can reach, in the units of the openings.
 pub data Limits {
   max: Limit? = none,   // No key opens further than this.
