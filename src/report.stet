@@ -2,9 +2,9 @@
 import printf
 import unicode
 import ./answer { Answer }
-import ./job { Amount, Job, Limits }
+import ./job { Amount, Clicks, Job, Limit, Limits }
 
-// `full` prints the very numbers that were checked.
+// `full` prints the very numbers that were checked or, with a click, that the strips are about.
 pub type Precision = rounded | full
 
 const significant_digits = 6
@@ -35,10 +35,18 @@ fn group_name(at: Size) -> Text { "Alike group {at + 1}" }
 
 fn verdict(job: Job, answer: Answer) -> Text {
   claim result.starts_with(
-    if answer.improvable_keys.is_empty() { "Optimal:" } else { "NOT OPTIMAL:" }
+    if not answer.improvable_keys.is_empty() {
+      "NOT OPTIMAL:"
+    } else if answer.dials is none {
+      "Optimal:"
+    } else {
+      "Rounded to whole clicks,"
+    }
   )
 
-  if answer.is_optimal() and job.limits.has_any() {
+  if answer.is_optimal() and answer.dials is not none {
+    "Rounded to whole clicks, from openings that the check found optimal.\n"
+  } else if answer.is_optimal() and job.limits.has_any() {
     "Optimal: within the limits, moving a key or a run of neighboring keys either way can't reduce the error.\n"
   } else if answer.is_optimal() {
     "Optimal: opening a shut key, or nudging an open one either way, can't reduce the error.\n"
@@ -48,21 +56,32 @@ fn verdict(job: Job, answer: Answer) -> Text {
 }
 
 fn key_table(job: Job, answer: Answer, alike_groups: [List<Size>], precision: Precision) -> Text {
-  var rows: List<List<Text>> = [["Key", "Opening"]]
-  for key, opening in answer.openings {
+  var heading: List<Text> = ["Key", "Opening"]
+  if answer.dials is not none { heading.push("Clicks") }
+
+  var rows: List<List<Text>> = [heading]
+  openings = answer.dials?.openings else answer.openings
+  for key, opening in openings {
     var notes = List<Text>()
     if opening == 0.0 { notes.push("shut") }
     if is_at_max(job.limits, opening) { notes.push("at max") }
-    if is_at_step_limit(job.limits, answer.openings, key) { notes.push("at step limit") }
+    if is_at_step_limit(job.limits, openings, key) { notes.push("at step limit") }
     if job.effects[key].all(amount => amount == 0.0) { notes.push("delivers no ink") }
     if alike_groups.find_where(group => group.has(key)) is some(at) {
       notes.push(group_name(at).lower_ascii())
     }
 
-    rows.push(["{key + 1}", opening_text(opening, precision), notes.join(", ")])
+    var row: List<Text> = ["{key + 1}", opening_text(opening, precision)]
+    if answer.dials is some(dials) and job.click is some(click) {
+      if precision is :full { row[1] = exact_opening_text(dials.clicks[key], click) }
+      row.push("{dials.clicks[key]}")
+    }
+
+    row.push(notes.join(", "))
+    rows.push(row)
   }
 
-  unicode.format_table(rows, [:right, :right])
+  unicode.format_table(rows, List.filled(heading.size, unicode.Align.right))
 }
 
 fn is_at_max(limits: Limits, opening: Amount) -> Bool {
@@ -80,6 +99,31 @@ fn is_at_step_limit(limits: Limits, openings: [Amount], key: Size) -> Bool {
 // Each opening keeps its own significant digits, since a strong key's small opening still matters.
 fn opening_text(opening: F64, precision: Precision) -> Text {
   if opening == 0.0 { "0" } else { number_text(opening, opening, precision) }
+}
+
+// Writes the product in a float's form, but with all of its digits. If they were cut to a float's,
+// two keys that are just a step apart could print as further apart than that.
+fn exact_opening_text(clicks: Clicks, click: Limit) -> Text {
+  if clicks == 0 { return "0" }
+
+  (click_digits, exponent) = click.decimal_digits() else panic("a click is finite")
+  product = "{i128(click_digits) * clicks}"
+  (digits, point) = (product.trim_end_chars("0"), product.size + exponent)
+  if point <= -6 or point > 21 {
+    "{with_point(digits, 1)}e{if point > 0 { "+" } else { "" }}{point - 1}"
+  } else if point <= 0 {
+    "0.{"0".repeat(-point)}{digits}"
+  } else {
+    with_point(digits, point)
+  }
+}
+
+fn with_point(digits: Str, point: Size) -> Text {
+  if point < digits.size {
+    "{digits[..point]}.{digits[point..]}"
+  } else {
+    digits.pad_end(point, '0')
+  }
 }
 
 fn strip_table(answer: Answer, precision: Precision) -> Text {

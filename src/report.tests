@@ -122,3 +122,46 @@ test "an answer that fails the check still lists the strips that are out of reac
     """
   expect render(job, fit(job), [], :rounded).ends_with(ending)
 }
+
+test "a number of clicks is written as a float is, with any more digits that it has" {
+  expect exact_opening_text(3, 0.1) == "0.3"
+  expect exact_opening_text(0, 0.1) == "0"
+  expect exact_opening_text(400_000, 0.0001) == "40"
+  expect exact_opening_text(7, 0.3333333333333333) == "2.3333333333333331"
+  expect exact_opening_text(999_999, 1.2345678901234567e-30) == "1.2345666555555665765433e-24"
+
+  (clicks, digits, exponent) = (each(1, 4, 1_000_000), each(1, 25, 123), each(-20..25))
+  expect exact_opening_text(clicks, number_in("{digits}e{exponent}"))
+    == "{number_in("{clicks * digits}e{exponent}")}"
+}
+
+test "one click is written just as its size is" (bits: u64) {
+  click = Limit.of(F64.from_bits(bits).abs()) else return
+  expect exact_opening_text(1, click) == "{click}"
+}
+
+test "with a click, each key's row has its clicks, and notes on its rounded opening" (
+  seed: u32,
+  strips: Few,
+  keys: Few,
+) {
+  (limits, click, precision) =
+    (small_limits(seed), each(0.125, 0.75, 1.0, 2.5), each(Precision.all))
+  job = Job { ..small_job(seed, strips, keys), limits, click }
+  fitted = fit(job)
+  rows = rows_of(render(job, fitted, [], precision), 0)
+  dials = fitted.dials else panic("a job with a click has dials")
+  expect rows.size == keys
+
+  openings = rows.map(row => number_in(row[2]) * click)
+  for key, opening in openings {
+    expect number_in(rows[key][1]) == opening and rows[key][2] == "{dials.clicks[key]}"
+
+    notes = rows[key][3..].join(" ")
+    neighbors = openings[max(key - 1, 0)..min(key + 2, keys)]
+    expect notes.contains("shut") == (opening == 0.0)
+    expect notes.contains("at max") == (limits.max == opening)
+    expect notes.contains("at step limit")
+      == neighbors.any(other => limits.step == (other - opening).abs())
+  }
+}
