@@ -6,9 +6,11 @@ import io
 import system
 import ./alike
 import ./answer
-import ./job { Job, Limit, Limits }
+import ./dial { TooManyClicks }
+import ./job { Job, Limit, Limits, max_clicks }
 import ./parse
 import ./report
+import ./solver { Overflow }
 
 // Fits a press's ink key openings to the coverage that a job needs.
 data Options {
@@ -16,9 +18,10 @@ data Options {
   coverage: cli.FileOrDash,  // the coverage that each strip needs, or - for standard input
   // flag keys whose patterns differ by this much or less
   alike: alike.Percent = alike.default_percent,
-  max: Limit?,   // open no key further than this
-  step: Limit?,  // let neighboring keys differ by no more than this
-  full: Bool,    // print every digit
+  max: Limit?,    // open no key further than this
+  step: Limit?,   // let neighboring keys differ by no more than this
+  click: Limit?,  // round the openings to whole clicks of this size
+  full: Bool,     // print every digit
 }
 
 Options is cli.Cli {
@@ -26,7 +29,8 @@ Options is cli.Cli {
   coverage as "COVERAGE",
   alike as "--alike PERCENT",
   max as "--max OPENING",
-  step as "--step OPENING"
+  step as "--step OPENING",
+  click as "--click SIZE"
 }
 
 fn Options.precision(self) -> report.Precision {
@@ -45,6 +49,7 @@ type Failure { exit: Exit, message: Text }
 fn read_job(options: Options) -> Job {
   claim if succeeds {
     identical(result.limits, Limits { max: options.max, step: options.step })
+      and identical(result.click, options.click)
   }
 
   (spread, coverage) = (
@@ -68,7 +73,7 @@ fn read_job(options: Options) -> Job {
     fail Failure { exit: :bad_input, message: "{name}: {mistake.message()}" }
   }
 
-  Job { ..job, limits: Limits { max: options.max, step: options.step } }
+  Job { ..job, limits: Limits { max: options.max, step: options.step }, click: options.click }
 }
 
 fn run(options: Options) -> Exit {
@@ -88,11 +93,14 @@ fn run(options: Options) -> Exit {
   }
 
   job = read_job(options)
-  fitted = answer.fit(job) catch _ {
-    fail Failure {
-      exit: :bad_input,
-      message: "the answer is too large to work out. Check the units",
+  fitted = answer.fit(job) catch e {
+    message: Text = match e {
+      Overflow(_) => "the answer is too large to work out"
+      TooManyClicks(at) =>
+        "--click: key {at.key + 1} would need more than {max_clicks.with_commas()} clicks"
     }
+
+    fail Failure { exit: :bad_input, message: "{message}. Check the units" }
   }
 
   alike_groups = alike.find_groups(job, options.alike)

@@ -155,9 +155,9 @@ test "a reader that goes away ends the tool with 141" with scenarios {
   })
 }
 
-test "a limit has to be a finite number above 0" with scenarios {
+test "a limit or a click has to be a finite number above 0" with scenarios {
   with_files("1", "1", () => {
-    for option in ["--max", "--step"] {
+    for option in ["--max", "--step", "--click"] {
       for value in ["0", "-0", "-5", "1e-999", "1e999", "inf", "nan", "wide", "0,5", ""] {
         ran = run_command("press job {option} {value}")
         expect ran.exit_code == 2 and ran.stdout.is_empty() and ran.stderr.contains(option)
@@ -327,5 +327,181 @@ test "strips that are out of reach are listed before the alike groups" with scen
     """
   with_files("0.5 0.5\n0.2 0.2\n", "120 45\n", () => {
     expect run_command("--max 100 --step 10 press job") == CommandResult { stdout: expected }
+  })
+}
+
+const rounded_verdict = "Rounded to whole clicks, from openings that the check found optimal."
+
+const plain_press = "1 0 0\n0 1 0\n0 0 1\n"
+
+test "--click rounds the openings, and the strips are about those" with scenarios {
+  expected = """
+    Key  Opening  Clicks
+      1  26.0000      26
+      2  21.0000      21
+      3  60.0000      60
+
+    Strip   Needed  Delivered    Error
+        1  20.0000    19.8000  -0.2000
+        2  30.0000    29.8000  -0.2000
+        3  40.0000    40.2000  +0.2000
+
+    {rounded_verdict}
+
+    """
+  with_files(smeared_press, "20 30 40\n", () => {
+    expect run_command("--click 1 press job") == CommandResult { stdout: expected }
+  })
+}
+
+test "a key that rounds to 0 is shut" with scenarios {
+  expected = """
+    Key  Opening  Clicks
+      1  15.0000       3
+      2        0       0  shut
+      3  45.0000       9
+      4        0       0  shut, delivers no ink
+
+    Strip   Needed  Delivered    Error
+        1  13.0000    15.0000  +2.0000
+        2   2.4000     0.0000  -2.4000
+        3  47.4000    45.0000  -2.4000
+
+    {rounded_verdict}
+
+    """
+  with_files("1 0 0 0\n0 1 0 0\n0 0 1 0\n", "13 2.4 47.4\n", () => {
+    expect run_command("--click 5 press job") == CommandResult { stdout: expected }
+  })
+}
+
+test "three clicks of 0.1 are 0.3, with --full too" with scenarios {
+  expected = """
+    Key  Opening  Clicks
+      1      0.3       3
+      2      0.7       7
+      3        2      20
+
+    Strip  Needed  Delivered  Error
+        1    0.31        0.3  -0.01
+        2    1.38        1.4  +0.02
+        3       2          2      0
+
+    {rounded_verdict}
+
+    """
+  with_files("1 0 0\n0 2 0\n0 0 1\n", "0.31 1.38 2\n", () => {
+    expect run_command("--click 0.1 --full press job") == CommandResult { stdout: expected }
+  })
+}
+
+test "--click goes with both limits, alike keys and strips out of reach" with scenarios {
+  expected = """
+    Key  Opening  Clicks
+      1  60.0000      30  at max, at step limit
+      2  10.0000       5  at step limit
+      3  8.00000       4
+      4  12.0000       6  alike group 1
+      5  60.0000      30  at max, alike group 1
+      6  32.0000      16
+
+    Strip   Needed  Delivered     Error
+        1  60.0000    44.1600  -15.8400
+        2   5.0000    20.8800  +15.8800
+        3  20.0000    15.0000   -5.0000
+        4  30.0000    30.2400   +0.2400
+        5  35.0000    34.6160   -0.3840
+        6  30.0000    29.6000   -0.4000
+
+    {rounded_verdict}
+    Out of reach: even with every key at max, too little ink gets to strip 1.
+    Alike group 1: the data can't tell keys 4 and 5 apart. Don't trust the split between them.
+
+    """
+  with_files(example_press, "60 5 20 30 35 30\n", () => {
+    expect run_command("--click 2 --max 60 --step 50 press job")
+      == CommandResult { stdout: expected }
+  })
+}
+
+test "a key that rounds up to --max is at max" with scenarios {
+  expected = """
+    Key  Opening  Clicks
+      1  100.000     100  at max
+      2  40.0000      40
+      3  20.0000      20
+
+    Strip   Needed  Delivered    Error
+        1  99.7000   100.0000  +0.3000
+        2  40.0000    40.0000   0.0000
+        3  20.0000    20.0000   0.0000
+
+    {rounded_verdict}
+
+    """
+  with_files(plain_press, "99.7 40 20\n", () => {
+    expect run_command("--click 1 --max 100 press job") == CommandResult { stdout: expected }
+  })
+}
+
+test "a key can have 1,000,000 clicks" with scenarios {
+  expected = """
+    Key  Opening   Clicks
+      1  100.000  1000000
+      2  40.0000   400000
+      3  20.0000   200000
+
+    Strip   Needed  Delivered  Error
+        1  100.000    100.000  0.000
+        2   40.000     40.000  0.000
+        3   20.000     20.000  0.000
+
+    {rounded_verdict}
+
+    """
+  with_files(plain_press, "100 40 20\n", () => {
+    expect run_command("--click 0.0001 press job") == CommandResult { stdout: expected }
+  })
+}
+
+test "a key that would need more than 1,000,000 clicks is refused" with scenarios {
+  with_files(plain_press, "101 40 20\n", () => {
+    expect run_command("--click 0.0001 press job")
+      == refused("--click: key 1 would need more than 1,000,000 clicks. Check the units")
+  })
+}
+
+test "the limits hold where the nearest clicks would break them" with scenarios {
+  // The nearest clicks are 17, 13 and 10, which give 102, 78 and 60.
+  expected = """
+    Key  Opening  Clicks
+      1  96.0000      16
+      2  78.0000      13
+      3  60.0000      10
+
+    Strip   Needed  Delivered   Error
+        1  100.000     96.000  -4.000
+        2   80.000     78.000  -2.000
+        3   61.000     60.000  -1.000
+
+    {rounded_verdict}
+
+    """
+  with_files(plain_press, "100 80 61\n", () => {
+    limits = each("--max 100", "--step 20", "--max 100 --step 20")
+    expect run_command("--click 6 {limits} press job") == CommandResult { stdout: expected }
+  })
+}
+
+test "an answer that fails the check is rounded, and keeps its verdict and exit code"
+    with scenarios {
+  with_files("1e300", "1e-300", () => {
+    ran = run_command("press job --click 1")
+    expect ran.exit_code == 1
+    expect ran.stdout.starts_with("Key  Opening  Clicks\n  1        0       0  shut\n")
+    expect ran.stdout.ends_with(
+      "\n\nNOT OPTIMAL: the check found that moving key 1 would reduce the error.\n"
+    )
+    expect not ran.stdout.contains("Rounded")
   })
 }
