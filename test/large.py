@@ -16,7 +16,8 @@ def bell_press(strips, keys, smear):
 
 
 def run(spread, coverage, options):
-    """Returns the printed openings, the printed errors and the lines after the verdict."""
+    """Returns the printed openings, the printed errors and the lines after the verdict. With
+    --click, it also checks that each opening is exactly its clicks times the size."""
     with open("press", "w") as file:
         file.writelines(" ".join(map(repr, row)) + "\n" for row in spread)
     with open("job", "w") as file:
@@ -25,8 +26,13 @@ def run(spread, coverage, options):
     command = [os.environ["PROGRAM"], "press", "job", "--full", *options]
     output = subprocess.run(command, check=True, stdout=subprocess.PIPE, text=True).stdout
     keys, strips, ending = (block.splitlines() for block in output.split("\n\n"))
-    assert ending[0].startswith("Optimal:"), ending[0]
     openings = [Fraction(line.split()[1]) for line in keys[1:]]
+    if "--click" in options:
+        assert ending[0].startswith("Rounded to whole clicks,"), ending[0]
+        click = Fraction(options[options.index("--click") + 1])
+        assert openings == [int(line.split()[2]) * click for line in keys[1:]]
+    else:
+        assert ending[0].startswith("Optimal:"), ending[0]
     return openings, [float(line.split()[3]) for line in strips[1:]], ending[1:]
 
 
@@ -84,6 +90,27 @@ def check_with_limits(spread, coverage, limits):
             assert 2 * abs(slope) * room <= allowed_saving or slope**2 <= allowed_saving * least_curvature
 
 
+def check_with_click(spread, coverage, limits, click):
+    """Checks that the limits hold exactly, and that the clicks are the nearest if those meet them.
+    Returns whether they do."""
+    options = [word for pair in limits.items() for word in pair]
+    unrounded, _, plain_ending = run(spread, coverage, options)
+    _, _, openings, _, ending = check_errors(spread, coverage, [*options, "--click", click])
+    assert ending == plain_ending
+
+    most, step = (Fraction(limits.get(name, 10**400)) for name in ("--max", "--step"))
+    size = Fraction(click)
+
+    def are_within(settings):
+        return all(0 <= x <= most for x in settings) and all(abs(a - b) <= step for a, b in zip(settings, settings[1:]))
+
+    assert are_within(openings)
+    is_nearest_allowed = are_within([round(opening / size) * size for opening in unrounded])
+    if is_nearest_allowed:
+        assert all(2 * abs(a - b) <= size for a, b in zip(openings, unrounded))
+    return is_nearest_allowed
+
+
 def main():
     rng = random.Random(1)
 
@@ -107,6 +134,14 @@ def main():
     for limits in {"--max": "20"}, {"--step": "0.1"}, {"--max": "30", "--step": "10"}:
         check_with_limits(bell_press(64, 64, 1.0), job(64), limits)
         check_with_limits(bell_press(20, 80, 3.0), job(20), limits)
+
+    assert check_with_click(measured, job(300), {}, "0.001")
+    assert check_with_click(measured, job(300), {"--max": "40", "--step": "7.3"}, "0.1")
+    assert not check_with_click(measured, job(300), {"--max": "40", "--step": "7.3"}, "1.5")
+
+    # Most multiples of this have more digits than a float holds.
+    third = "0.3333333333333333"
+    assert check_with_click(bell_press(64, 64, 1.0), job(64), {"--step": third}, third)
 
 
 if __name__ == "__main__":
