@@ -53,8 +53,35 @@ That prints:
     Out of reach: even with every key at max, too little ink gets to strip 1.
     Alike group 1: the data can't tell keys 4 and 5 apart. Don't trust the split between them.
 
+## Whole clicks of the dial
+`--click` gives the opening of one click, and each opening is then rounded to the nearest whole number of them. The keys' notes and the strip table are about the rounded openings. The limits still hold: where the nearest clicks would break `--max` or `--step`, keys get others that don't. That can only happen if a limit isn't a whole number of clicks.
+
+    tmp/inkkeys --click 2 --max 60 --step 50 examples/press.txt examples/job.txt
+
+That prints:
+
+    Key  Opening  Clicks
+      1  60.0000      30  at max, at step limit
+      2  10.0000       5  at step limit
+      3  8.00000       4
+      4  12.0000       6  alike group 1
+      5  60.0000      30  at max, alike group 1
+      6  32.0000      16
+
+    Strip   Needed  Delivered     Error
+        1  60.0000    44.1600  -15.8400
+        2   5.0000    20.8800  +15.8800
+        3  20.0000    15.0000   -5.0000
+        4  30.0000    30.2400   +0.2400
+        5  35.0000    34.6160   -0.3840
+        6  30.0000    29.6000   -0.4000
+
+    Rounded to whole clicks, from openings that the check found optimal.
+    Out of reach: even with every key at max, too little ink gets to strip 1.
+    Alike group 1: the data can't tell keys 4 and 5 apart. Don't trust the split between them.
+
 ## Using it
-`inkkeys [--alike PERCENT] [--max OPENING] [--step OPENING] [--full] SPREAD COVERAGE`
+`inkkeys [--alike PERCENT] [--max OPENING] [--step OPENING] [--click SIZE] [--full] SPREAD COVERAGE`
 
 - **SPREAD** has a row for each strip and a column for each key: the ink that an opening of 1 delivers there. There needn't be as many keys as strips.
 - **COVERAGE** has a number for each strip, in one row or one column. `-` reads standard input.
@@ -63,8 +90,9 @@ That prints:
 - A strip's error is the ink that it gets minus the ink that it needs.
 - Numbers are rounded to about six digits. The check is made before that, on the openings that `--full` prints, and those meet the limits exactly.
 - With limits, the answer has the least squared error of all settings within them. A key that delivers no ink gets the least opening that `--step` allows. A strip that's out of reach needs more ink supply.
+- With `--click`, the check is made before the rounding to clicks, so a better setting in clicks may exist. `--full` prints the rounded openings, which meet the limits exactly too. A key that would need more than 1,000,000 clicks is refused as bad input.
 
-The exit code is 0 for an optimal answer, with or without flags, 1 for one that failed the check, 2 for bad input and 3 if the output was lost. A closed pipe ends it with 141. A press of 64 keys takes about 10 ms, and 1,000 keys by 1,000 strips take about 3 s. With limits, those take about 15 ms and 6 s.
+The exit code is 0 for an optimal answer, with or without flags, 1 for one that failed the check, 2 for bad input and 3 if the output was lost. A closed pipe ends it with 141. A press of 64 keys takes about 10 ms, and 1,000 keys by 1,000 strips take about 3 s. With limits, those take about 15 ms and 6 s. `--click` adds next to nothing.
 
 **Optimal** means that no move of any one key saves more than 10⁻¹⁸ of the squared error that a blank sheet has. The check uses exact arithmetic, and shares none of it with the solver.
 
@@ -77,12 +105,12 @@ Proved, for every job that gets an answer:
 - The check is made on the job's own numbers, its limits and the answer's openings, each taken as the shortest decimal that prints it.
 - Without limits, when the check passes an answer, no move of any one key, of any size and in either direction, reduces the error by more than the tolerance. It rejects exactly the keys that break the dual conditions by more than the tolerance.
 - With limits, when the check passes an answer, no move of any run of neighbors that stays within the limits reduces the error by more than the tolerance. When it rejects one, the keys that it picks are a run that has such a move.
-- Every answer goes through its check. The report has a verdict that begins with "Optimal" if no key was rejected, and otherwise with "NOT OPTIMAL".
+- Every answer goes through its check. The report has a verdict that begins with "Optimal", or with `--click` "Rounded", if no key was rejected, and otherwise with "NOT OPTIMAL".
 - The answer's strips that are out of reach are exactly those that need more than they'd get with every key at the maximum.
-- The answer has every strip, in order, with what it needs. Its ink and its error are the exact ones for the openings, each rounded once to a float.
+- The answer has every strip, in order, with what it needs. Its ink and its error are the exact ones for the openings, or with `--click` for the clicks times the size, each rounded once to a float.
 - Any two keys whose patterns measure as alike are in one group, under their own numbers. So are any two that the search for blends links.
 - No group is larger than those links make it: however it's cut in two, a linked pair is parted. A group has two or more keys, in order, which all deliver ink, and no key is in two groups.
-- A run that gets to its end prints just the report on the job that was read, under the options' limits, with that job's answer and groups. It chooses exit code 0 if the check passed, and otherwise 1.
+- A run that gets to its end prints just the report on the job that was read, under the options' limits and click, with that job's answer and groups. It chooses exit code 0 if the check passed, and otherwise 1.
 
 Checked on every run:
 - No opening is negative. The type that holds an opening has no room for one that is.
@@ -95,6 +123,7 @@ Only tested:
 - The solver for limits, against trying every way that the keys can meet them, and with keys of very different strengths. That a key with no ink gets the least opening is only tested too.
 - Working out a key's pattern, measuring how alike two are, and which keys the search for blends links. The groups are compared with a plain version of the rules, a blend that's planted among other keys has to be found exactly, and any key on which two equally good answers disagree has to be flagged.
 - The thresholds for flags, for a shut key, for `at max` and for `at step limit`, each from just above and just below.
+- The rounding to clicks, against trying every way to round each key up or down.
 - Reading the options and the files, and handing the exit code to the system.
 - The report's text, apart from the verdict's first words. That includes a key's notes and the line about strips that are out of reach. Its tables are read back and compared with the answer and the groups, in many units.
 - Stet's own conversions between floats and decimal digits, which the proofs take as given. A script checks the built program's output against its input files in exact fractions.

@@ -31,7 +31,7 @@ const readme: Str = embed "../README.md"
 
 test "the examples print what README.md says they do" with scenarios {
   with_files(example_press, example_job, () => {
-    options = each("", "--max 60 --step 50 ")
+    options = each("", "--max 60 --step 50 ", "--click 2 --max 60 --step 50 ")
     ran = run_command("{options}press job")
     command = "inkkeys {options}examples/press.txt examples/job.txt"
     indented = ran.stdout.lines().map(line => if line.is_empty() { "" } else { "    {line}" })
