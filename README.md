@@ -102,18 +102,19 @@ The exit code is 0 for an optimal answer, with or without flags, 1 for one that 
 
 ## What's proved, and what's tested
 Proved, for every job that gets an answer:
-- The check is made on the job's own numbers, its limits and the answer's openings, each taken as the shortest decimal that prints it.
+- The check is made on the job's own numbers, its limits and the answer's openings, each taken as the shortest decimal that prints it. With `--click`, those are the openings before rounding.
 - Without limits, when the check passes an answer, no move of any one key, of any size and in either direction, reduces the error by more than the tolerance. It rejects exactly the keys that break the dual conditions by more than the tolerance.
 - With limits, when the check passes an answer, no move of any run of neighbors that stays within the limits reduces the error by more than the tolerance. When it rejects one, the keys that it picks are a run that has such a move.
 - Every answer goes through its check. The report has a verdict that begins with "Optimal", or with `--click` "Rounded", if no key was rejected, and otherwise with "NOT OPTIMAL".
 - The answer's strips that are out of reach are exactly those that need more than they'd get with every key at the maximum.
+- With `--click`, the clicks times the size meet both limits exactly. Every key has its nearest click, unless there's no way to do that within the limits. Rounding never finds too many clicks if no opening is above 1,000,000 of them.
 - The answer has every strip, in order, with what it needs. Its ink and its error are the exact ones for the openings, or with `--click` for the clicks times the size, each rounded once to a float.
 - Any two keys whose patterns measure as alike are in one group, under their own numbers. So are any two that the search for blends links.
 - No group is larger than those links make it: however it's cut in two, a linked pair is parted. A group has two or more keys, in order, which all deliver ink, and no key is in two groups.
 - A run that gets to its end prints just the report on the job that was read, under the options' limits and click, with that job's answer and groups. It chooses exit code 0 if the check passed, and otherwise 1.
 
 Checked on every run:
-- No opening is negative. The type that holds an opening has no room for one that is.
+- No opening is negative. The type that holds an opening has no room for one that is. Nor has the type for clicks any room for more than 1,000,000.
 - No opening is above the maximum, and no two neighbors differ by more than the step. That test is proved to be exact, and an answer that failed it would stop the program before anything is printed.
 - That the solver reached the optimum. Neither solver is proved.
 
@@ -123,7 +124,7 @@ Only tested:
 - The solver for limits, against trying every way that the keys can meet them, and with keys of very different strengths. That a key with no ink gets the least opening is only tested too.
 - Working out a key's pattern, measuring how alike two are, and which keys the search for blends links. The groups are compared with a plain version of the rules, a blend that's planted among other keys has to be found exactly, and any key on which two equally good answers disagree has to be flagged.
 - The thresholds for flags, for a shut key, for `at max` and for `at step limit`, each from just above and just below.
-- The rounding to clicks, against trying every way to round each key up or down.
+- Which clicks the keys get when the nearest would break a limit, against trying every way to round each key up or down.
 - Reading the options and the files, and handing the exit code to the system.
-- The report's text, apart from the verdict's first words. That includes a key's notes and the line about strips that are out of reach. Its tables are read back and compared with the answer and the groups, in many units.
+- The report's text, apart from the verdict's first words. That includes a key's notes, that its opening is printed as its clicks times the size, and the line about strips that are out of reach. Its tables are read back and compared with the answer and the groups, in many units.
 - Stet's own conversions between floats and decimal digits, which the proofs take as given. A script checks the built program's output against its input files in exact fractions.

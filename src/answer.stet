@@ -6,6 +6,7 @@ import ./exact { Sheet }
 import ./job { Amount, Clicks, Job }
 import ./limited
 import ./optimality
+import ./rounding
 import ./run_check
 import ./run_optimality
 import ./solver { Overflow }
@@ -64,7 +65,19 @@ pub fn fit(job: Job) -> Answer {
     is_a_run_at_fault(result.improvable_keys, exact.sheet_of(job, result.openings))
   }
 
-  // Every strip is there, in order, with what it needs and what the openings leave on it.
+  // A job with a click gets the nearest clicks, wherever the limits allow them.
+  claim if succeeds { (result.dials is none) == (job.click is none) }
+  claim if succeeds and result.dials is some(rounded) {
+    are_the_clicks_to_dial(rounded.clicks, exact.sheet_of(job, result.openings))
+  }
+
+  // What the operator is told to set is never more than the press can reach.
+  claim if succeeds {
+    run_optimality.is_within_limits(as_set(exact.sheet_of(job, result.openings), result.dials))
+  }
+
+  // Every strip is there, in order, with what it needs and what the operator's settings leave on
+  // it.
   claim if succeeds {
     result.strips.size == job.coverage.size
       and are_true_strips(
@@ -91,6 +104,12 @@ pub fn fit(job: Job) -> Answer {
 }
 
 fn dials_for(sheet: Sheet, click: Integer) -> Dials {
+  require click.sign() > 0
+  claim if succeeds {
+    rounding.is_allowed(sheet, click.value(), result.clicks)
+      and rounding.is_nearest_if_possible(sheet, click.value(), result.clicks)
+  }
+
   clicks = dial.clicks_for(sheet, click)
   var openings = List<Amount>()
   for count in clicks {
@@ -102,6 +121,13 @@ fn dials_for(sheet: Sheet, click: Integer) -> Dials {
 
 // Returns the sheet with the openings that the operator will set.
 fn as_set(take sheet: Sheet, dials: Dials?) -> Sheet {
+  claim if dials is some(rounded)
+      and old sheet.click is some(click)
+      and click.value() > 0
+      and rounding.is_allowed(old sheet, click.value(), rounded.clicks) {
+    run_optimality.is_within_limits(result)
+  }
+
   if dials is some(rounded) { sheet.dialed(rounded.clicks) } else { sheet }
 }
 
@@ -135,6 +161,10 @@ fn keys_of_improvable_run(sheet: Sheet) -> List<Size> {
 
   (first, last) = run_check.improvable_run(sheet) else return []
   List.filled_by(last + 1 - first, at => first + at)
+}
+
+spec fn are_the_clicks_to_dial(clicks: [Int], sheet: Sheet) -> Bool {
+  sheet.click is some(click) and rounding.is_nearest_if_possible(sheet, click.value(), clicks)
 }
 
 spec fn are_the_keys_at_fault(keys: [Size], sheet: Sheet) -> Bool {

@@ -76,6 +76,10 @@ pub fn sheet_of(job: Job, openings: [Amount]) -> Sheet {
 // Returns the sheet with each key opened by its number of clicks.
 pub fn Sheet.dialed(take self, clicks: [Clicks]) -> Sheet {
   require clicks.size == @openings.size
+  claim result.openings.size == clicks.size
+  claim old @click is some(size)
+    and every key, count in clicks { result.openings[key].value() == count * size.value() }
+  claim identical(result, Sheet { ..old self, openings: result.openings })
 
   click = @click else panic("only a job with a click is dialed")
   @openings = clicks.map(count => click.mul_int(count))
