@@ -83,8 +83,6 @@ fn lowered(heights: [Integer], gap: Integer) -> List<Integer> {
 
   var lows = copy heights
   for key in 1..lows.size {
-    invariant is_below(values(lows), values(heights))
-    invariant every done in 1..key { lows[done].value() <= lows[done - 1].value() + gap.value() }
     invariant every at, low in lows {
       low.value()
         == if at < key { from_left(values(heights), gap.value(), at) } else { heights[at].value() }
@@ -94,12 +92,7 @@ fn lowered(heights: [Integer], gap: Integer) -> List<Integer> {
   }
 
   for key in reverse 1..lows.size {
-    invariant is_below(values(lows), values(heights))
     invariant every at in 1..lows.size { lows[at].value() <= lows[at - 1].value() + gap.value() }
-    invariant every done in key..lows.size {
-      lows[done - 1].value() <= lows[done].value() + gap.value()
-    }
-
     invariant every at, low in lows {
       low.value()
         == if at < key - 1 {
@@ -119,10 +112,7 @@ fn raised(heights: [Integer], gap: Integer) -> List<Integer> {
   proved require gap.value() >= 0
   claim rounding.is_raised(values(result), values(heights), gap.value())
 
-  upside_down = lowered(negated(heights), gap)
-  highs = negated(upside_down)
-  prove rounding.flipped(values(highs)) == values(upside_down)
-  highs
+  negated(lowered(negated(heights), gap))
 }
 
 fn negated(heights: [Integer]) -> List<Integer> {

@@ -103,9 +103,6 @@ proof fn raised_is_lowest(row: [Int], highs: [Int], heights: [Int], gap: Int) {
   claim is_below(highs, row)
 
   lowered_is_highest(flipped(row), flipped(highs), flipped(heights), gap)
-  prove every key in 0..row.size { highs[key] <= row[key] } by {
-    prove flipped(row)[key] <= flipped(highs)[key]
-  }
 }
 
 // The opening of the most whole clicks that fit in a limit.
@@ -176,8 +173,6 @@ proof fn whole_clicks_fit_between(count: Int, other: Int, click: Int, limit: Int
     == (count * click - other * click <= whole_part(limit, click))
   claim (count * click - other * click <= limit)
     == (count * click - other * click < whole_part(limit, click) + click)
-
-  whole_clicks_fit(count - other, click, limit)
 }
 
 pub proof fn middles_are_allowed(
@@ -204,7 +199,6 @@ pub proof fn middles_are_allowed(
       -step.value() <= clicks[key] * click - clicks[key - 1] * click <= step.value()
     } by {
       whole_clicks_fit_between(clicks[key], clicks[key - 1], click, step.value())
-      whole_clicks_fit_between(clicks[key - 1], clicks[key], click, step.value())
     }
   }
 }
@@ -247,38 +241,17 @@ proof fn middles_are_nearest(
   (heights, half) = (capped(sheet, click), click / 2)
   (under, over) =
     (other.map(count => count * click - half), other.map(count => count * click + half))
-  if sheet.max is some(most) {
-    prove every key in 0..other.size { other[key] * click <= whole_part(most.value(), click) } by {
-      whole_clicks_fit(other[key], click, most.value())
-    }
-  }
 
   prove is_below(under, heights) and is_below(heights, over)
   if sheet.step is some(step) {
     gap = whole_part(step.value(), click)
-    prove every key in 1..other.size {
-      -gap <= other[key] * click - other[key - 1] * click <= gap
-    } by {
-      whole_clicks_fit_between(other[key], other[key - 1], click, step.value())
-      whole_clicks_fit_between(other[key - 1], other[key], click, step.value())
-    }
+    prove every key in 1..other.size { -gap <= other[key] * click - other[key - 1] * click <= gap }
 
     lowered_is_highest(under, lows, heights, gap)
     raised_is_lowest(over, highs, heights, gap)
   }
 
   prove is_below(under, lows) and is_below(highs, over)
-  prove every key in 0..clicks.size {
-    -click <= 2 * (clicks[key] * click - sheet.openings[key].value()) <= click
-  } by {
-    clicks_are_apart(clicks[key], other[key], click)
-  }
-}
-
-proof fn clicks_are_apart(count: Int, other: Int, click: Int) {
-  require click > 0
-  claim if count < other { count * click + click <= other * click }
-  claim if count > other { count * click - click >= other * click }
 }
 
 // Openings from 0 to `most` clicks round to from 0 to `most` clicks.
@@ -299,9 +272,6 @@ pub proof fn middle_is_in_range(
     0 <= count <= most
   }
 
-  if sheet.max is some(top) { whole_clicks_fit(0, click, top.value()) }
   bounds_keep_to_a_level(sheet, click, lows, highs, 0)
   bounds_keep_to_a_level(sheet, click, lows, highs, most * click)
-  clicks_are_apart(count, 0, click)
-  clicks_are_apart(count, most, click)
 }
