@@ -101,30 +101,32 @@ The exit code is 0 for an optimal answer, with or without flags, 1 for one that 
 **Alike** keys are those whose patterns across the strips, leaving strength aside, differ by 2% or less. A key that a blend of others can imitate that closely is flagged too, with the keys that the blend needs (NOTES.md has the limits). Set `--alike` to how precisely the matrix was measured, from 0.01 to 100.
 
 ## What's proved, and what's tested
-Proved, for every job that gets an answer:
-- The check is made on the job's own numbers, its limits and the answer's openings, each taken as the shortest decimal that prints it. With `--click`, those are the openings before rounding.
-- Without limits, when the check passes an answer, no move of any one key, of any size and in either direction, reduces the error by more than the tolerance. It rejects exactly the keys that break the dual conditions by more than the tolerance.
-- With limits, when the check passes an answer, no move of any run of neighbors that stays within the limits reduces the error by more than the tolerance. When it rejects one, the keys that it picks are a run that has such a move.
-- Every answer goes through its check. The report has a verdict that begins with "Optimal", or with `--click` "Rounded", if no key was rejected, and otherwise with "NOT OPTIMAL".
-- The answer's strips that are out of reach are exactly those that need more than they'd get with every key at the maximum.
-- With `--click`, the clicks times the size meet both limits exactly. Every key has its nearest click, unless there's no way to do that within the limits. Rounding never finds too many clicks if no opening is above 1,000,000 of them.
-- The answer has every strip, in order, with what it needs. Its ink and its error are the exact ones for the openings, or with `--click` for the clicks times the size, each rounded once to a float.
-- Any two keys whose patterns measure as alike are in one group, under their own numbers. So are any two that the search for blends links.
-- No group is larger than those links make it: however it's cut in two, a linked pair is parted. A group has two or more keys, in order, which all deliver ink, and no key is in two groups.
-- A run that gets to its end prints just the report on the job that was read, under the options' limits and click, with that job's answer and groups. It chooses exit code 0 if the check passed, and otherwise 1.
+Proved:
+- Every answer is checked, on the job's own numbers and limits. Each number counts as the shortest decimal that prints it, so 0.1 is exactly a tenth. With `--click`, the openings are checked before they're rounded.
+- Without limits, the check passes just when every key meets the dual conditions, within the tolerance, and it names the keys that don't. If it passes, no move of any one key, of any size and in either direction, saves more than the tolerance.
+- With limits, the check passes just when no run of neighbors has a move, within the limits, that saves more than the tolerance. Otherwise it names a run that has one.
+- If the check passes, the verdict begins with "Optimal", or with `--click` "Rounded", and the exit code is 0. If not, they're "NOT OPTIMAL" and 1.
+- The strips that are out of reach are exactly those that need more than they'd get with every key at the maximum.
+- With `--click`, the clicks times the size meet both limits exactly. If the limits let all of the keys have their nearest click at once, they all get it.
+- A job isn't refused for too many clicks unless an opening is above 1,000,000 of them.
+- The answer has every strip, in order, with what it needs. Its ink and its error are exactly what the openings leave, rounded once to a float. With `--click`, those are the rounded openings.
+- Two keys are in one group if their patterns measure as alike, or if the search for blends links them. Keys are only grouped by a chain of such pairs.
+- A group has two or more keys, in order, which all deliver ink. No key is in two groups.
+- When the command prints a report, it prints nothing else. The report is made from the job that was read, the options that were given, and that job's own answer and groups.
 
-Checked on every run:
-- No opening is negative. The type that holds an opening has no room for one that is. Nor has the type for clicks any room for more than 1,000,000.
+Checked each time that the command is used:
+- No opening is negative, and no key has more than 1,000,000 clicks.
 - No opening is above the maximum, and no two neighbors differ by more than the step. That test is proved to be exact, and an answer that failed it would stop the program before anything is printed.
-- That the solver reached the optimum. Neither solver is proved.
+- That the answer is optimal, as defined above. Neither the solver for jobs with limits nor the one for jobs without is proved.
 
 Only tested:
 - That a valid job gets an answer at all.
+- That no other setting has less error. The check doesn't try moving several keys by different amounts.
 - The solver, against trying every choice of open keys, on jobs made from known openings, and on nearly singular and very large presses. The check passes almost any split between two nearly equal keys, so it's only tested that keys which aren't flagged get the right one.
 - The solver for limits, against trying every way that the keys can meet them, and with keys of very different strengths. That a key with no ink gets the least opening is only tested too.
 - Working out a key's pattern, measuring how alike two are, and which keys the search for blends links. The groups are compared with a plain version of the rules, a blend that's planted among other keys has to be found exactly, and any key on which two equally good answers disagree has to be flagged.
 - The thresholds for flags, for a shut key, for `at max` and for `at step limit`, each from just above and just below.
-- Which clicks the keys get when the nearest would break a limit, against trying every way to round each key up or down.
+- How near any key is to its best opening, once the nearest clicks would break a limit anywhere on the press. The clicks are compared with every way to round each key up or down. Where none of those meets the limits, keys can move by several clicks, and shut keys can open. The report doesn't mark them.
 - Reading the options and the files, and handing the exit code to the system.
 - The report's text, apart from the verdict's first words. That includes a key's notes, that its opening is printed as its clicks times the size, and the line about strips that are out of reach. Its tables are read back and compared with the answer and the groups, in many units.
 - Stet's own conversions between floats and decimal digits, which the proofs take as given. A script checks the built program's output against its input files in exact fractions.
