@@ -18,3 +18,34 @@ These do what NOTES.md or README.md says, but could hurt an operator. Each exits
 3. **A click that's larger than `--step` or `--max` gets an answer, though it's likely a slip in the units.** With the rows `1 0` and `0 1`, a coverage of `100 0` and `--step 5 --click 6`, both keys get 48. With `--max 5 --click 6`, every key is shut. Should these be refused?
 4. **A feeble key in a blend isn't flagged, though its opening is arbitrary.** With the rows `1 0 1` and `0 0.0005 0.0005`, and a coverage of `50 0.025`, the openings are 0, 0 and 50. Only keys 1 and 3 are flagged, but 50, 50 and 0 fits exactly too, so key 2 could be anywhere from 0 to 50. Its part of the ink is under the 0.1% in NOTES.md. Is that right for a key that's 2,000 times weaker than the others?
 5. **A decimal comma or a column of labels can be read as more numbers.** The rows `0,8` and `0,2` are read as two keys, and a coverage of `44,5` as two strips. A first column of strip numbers is read as key 1, which shifts every key's number by one. Only the size of the tables shows it. Is that enough, given rule 5 in NOTES.md?
+
+## 2027-01-06, at 01cf833 (a second look)
+**Two bugs found:** one gives wrong openings with no warning, and the other is minor.
+
+### Bugs
+1. **Empty cells in a tab-separated file are dropped, and the numbers after them go to the wrong keys.** This is a press of three keys, as copied from a spreadsheet whose zeros were left blank:
+
+       printf '0.8\t0.2\t\n0.3\t0.7\t\n\t0.7\t0.3\n\t0.2\t0.8\n' > tmp/press.txt
+       echo 68 38 29 44 | tmp/main tmp/press.txt -
+
+   - **Right:** a refusal that names the line, with exit code 2, by rule 5 in NOTES.md. The same cells with commas get that. With zeros in the blanks, the openings are 80, 20 and 50, and leave no error.
+   - **Seen:** two keys, at 55.1346 and 34.3654, with "Optimal" and exit code 0.
+   - It takes the same number of blanks in every row, as in a diagonal matrix, or a band that no edge cuts short. Other files with blanks are refused as uneven. README.md names only spaces and commas as separators, so nothing tells a user that several tabs count as one.
+2. **Minor: a key that's inside both of the stated limits for a blend can go unflagged.** Take the rows `1 1 0`, `0 0.004 1` and `0 0 0.019`, and a coverage of `50 50 1`.
+   - **Right:** keys 1, 2 and 3 in one group. 250 of key 2 less 250 of key 1 imitates key 3 to 1.9%, which is within README.md's 2%. Key 3's part in that trade is 0.28%, and NOTES.md only excuses a part under 0.1%.
+   - **Seen:** only keys 1 and 2 are flagged. With 0.018 in place of 0.019, all three are. With the rows `0 0.0016 1` and `0 0 0.01`, the blend is within 1% and the part is 0.11%, and key 3 is missed too.
+   - The harm is small, since the trade hardly moves that key. It's the words and the program that disagree, and either could be the one to change.
+
+### What I tried
+All on the built program:
+- Files through links, a FIFO and a slow pipe, odd file names, closed or full streams, misused options, and the example's files cut at every byte. Spreadsheet exports with tabs, blanks, quotes, semicolons, error cells or UTF-16, and Unicode spaces and digits.
+- 12,000 jobs of 3 to 400 keys, built from a known optimum that rests on or presses against the limits. All passed the check, and no unflagged working key was off by more than 0.014. In 64, an opening that was off by under 0.00001 changed a `shut`, `at max` or `at step limit` note, as when one prints as 9.05e-14.
+- 3,000 smeared matrices, each at eight values of `--alike` from 0.01 to 30, against each key's exact distance from its best blend. 34 showed bug 2, with parts of up to 0.43%. Mirroring the press never changed a group.
+- Other shapes, three jobs at a time, with and without limits: 100,000 strips by 32 keys (8 s, 600 MB), 3 strips by 2,000 keys, and 1,000 by 1,000 with smears that fade to the smallest floats. None took over 10 s.
+
+### For the owner to decide
+These follow from README.md or NOTES.md, exit with 0 and give no warning.
+
+1. **A spreadsheet's error cell, such as `#REF!` or `#N/A`, is read as a comment.** With tabs between the cells, the rows `0.6 #REF! 0`, `0.2 #REF! 0.2` and `0 #REF! 0.6` are read as one key, and a coverage of `20 30 40` gets an "Optimal" opening of 45. A strip whose line starts with such a cell in both files vanishes, and the later strips are renumbered. Should those words be refused?
+2. **Raising `--alike` can take a key's flag away.** With the rows `0.6 0.36 0.35`, `0.36 0.6 0.6` and `0.08 0.36 0.38`, keys 1, 2 and 3 are flagged at the default of 2, but only keys 2 and 3 at `--alike 5`, where their trade no longer needs key 1. So an operator who says that the matrix is less precise is told to trust more keys. This happened somewhere in the range for 551 of the 3,000 matrices. Should flags only grow with `--alike`?
+3. **A file that's cut short inside its last number gets an answer.** If examples/press.txt ends in `0.` and not `0.70`, key 6 is shut, where it should be at 32.7. Every earlier cut is refused. The only sign is the missing line end, which hand-typed files often lack too. Is that worth a warning?
