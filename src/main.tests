@@ -505,3 +505,36 @@ test "an answer that fails the check is rounded, and keeps its verdict and exit 
     expect not ran.stdout.contains("Rounded")
   })
 }
+
+test "a blank cell before a number is refused, in either file" with scenarios {
+  problem = "has a blank cell before a number. Fill it in, with 0 for no ink"
+  with_files("0.8\t0.2\t\n0.3\t0.7\t\n\t0.7\t0.3\n\t0.2\t0.8\n", "68 38 29 44\n", () => {
+    expect run_command("press job") == refused("press: line 3: {problem}")
+  })
+
+  with_files(plain_press, "# job\n20\t \t30\t40\n", () => {
+    expect run_command("press job") == refused("job: line 2: {problem}")
+  })
+}
+
+test "tabs and comments that move no number are read" with scenarios {
+  expected = """
+    Key  Opening
+      1  80.0000
+      2  20.0000
+      3  50.0000
+
+    Strip   Needed  Delivered   Error
+        1  68.0000    68.0000  0.0000
+        2  38.0000    38.0000  0.0000
+        3  29.0000    29.0000  0.0000
+        4  44.0000    44.0000  0.0000
+
+    Optimal: opening a shut key, or nudging an open one either way, can't reduce the error.
+
+    """
+  spread = "#Press 2\n0.8\t0.2\t0\t\n0.3\t0.7\t0\t\t# was #REF!\n\t\n0 \t 0.7\t0.3\n0,\t0.2,\t0.8\n"
+  with_files(spread, "68\t38\t29\t44\n", () => {
+    expect run_command("press job") == CommandResult { stdout: expected }
+  })
+}
