@@ -77,6 +77,51 @@ test "a bad number anywhere is refused with its file and line" (seed: u32, strip
   expect message.starts_with("{source.name}: line {2 * strip + 1}: ") and message.contains(word)
 }
 
+// A job as a spreadsheet holds it, with a row of cells for each line of its two files.
+data Cells { spread: List<List<Text>>, coverage: List<List<Text>> }
+
+fn Cells.of(job: Job) -> Cells {
+  Cells {
+    spread: List.filled_by(job.coverage.size, strip => job.effects.map(each => "{each[strip]}")),
+    coverage: [job.coverage.map(needed => "{needed}")],
+  }
+}
+
+fn exported(rows: [List<Text>], separator: Str) -> Text {
+  rows.map(row => row.join(separator)).join("\n")
+}
+
+// Every row gets as many blanks, so that the file can't just be refused for its uneven rows.
+test "blank cells are refused just if leaving them out would move a number" (
+  seed: u32,
+  strips: Few,
+  keys: Few,
+) {
+  (job, source, blanks) = (small_job(seed, strips, keys), each(Source.all), each(0..=2))
+  var cells = Cells.of(job), first_moved: Int? = none
+  edit rows = if source is :spread { cells.spread } else { cells.coverage }
+  for at, edit row in rows {
+    numbers = row.map(cell => sim.one_of(["{cell}", " {cell}", "{cell}  "]))
+    row = numbers
+    for _ in 0..blanks {
+      row.insert(Sim.below(row.size + 1), sim.one_of(["", "", " ", "   ", "\u{c}"]))
+    }
+
+    if row[..numbers.size] != numbers and first_moved is none { first_moved = at + 1 }
+  }
+
+  (spread, coverage) = (exported(cells.spread, "\t"), exported(cells.coverage, "\t"))
+  if first_moved is some(line) {
+    expect refusal(spread, coverage).starts_with("{source.name}: line {line}: has a blank cell")
+  } else {
+    expect read_job(spread, coverage) == job
+  }
+}
+
+test "in a row with commas, tabs are only padding" {
+  expect read_job("\t1,\t\t2\t\t", "3") == job_of([[1.0, 2.0]], [3.0])
+}
+
 test "any text is read or refused, with no panic" (spread: Text, coverage: Text) {
   _ = refusal(spread, coverage)
 }
