@@ -85,7 +85,8 @@ That prints:
 
 - **SPREAD** has a row for each strip and a column for each key: the ink that an opening of 1 delivers there. There needn't be as many keys as strips.
 - **COVERAGE** has a number for each strip, in one row or one column. `-` reads standard input.
-- A row's numbers are separated by spaces or by commas, and `#` starts a comment. Any units will do, if both files measure ink in the same one.
+- A row's numbers are separated by spaces or tabs, or else by commas, and `#` starts a comment. Any units will do, if both files measure ink in the same one.
+- A blank cell before a number is refused, so write out the zeros. In a row without commas, that's nothing but spaces before the first tab, or between two tabs. Tabs after the last number are ignored, and so are blank lines.
 - Decimals take a point. "0,5" is two numbers.
 - A strip's error is the ink that it gets minus the ink that it needs.
 - Numbers are rounded to about six digits. The check is made before that, on the openings that `--full` prints, and those meet the limits exactly.

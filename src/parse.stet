@@ -6,6 +6,7 @@ pub type Source = spread | coverage
 pub type Problem =
   | not_a_number(Text)
   | negative(Text)
+  | blank_cell
   | uneven_row(found: Size, expected: Size)
   | no_numbers
   | not_a_list
@@ -18,6 +19,7 @@ pub fn Mistake.message(self) -> Text {
   place + match @problem {
     :not_a_number(word) => "\"{word}\" isn't a number, or is too large"
     :negative(word) => "{word} is negative, and an amount of ink can't be"
+    :blank_cell => "has a blank cell before a number. Fill it in, with 0 for no ink"
     :uneven_row(found, expected) =>
       "has {found.with_noun("number", "numbers")}, but the first row has {expected}"
     :no_numbers => "has no numbers"
@@ -77,8 +79,14 @@ fn lines_of(text: Str) -> List<Str> {
 // A row is split at commas or at spaces and never at both, so that decimal commas, as in "0,5 0,3",
 // are refused and not read as four numbers.
 fn read_row(content: Str) -> List<Amount> {
-  words = if content.has(',') { content.split(',').list() } else { content.words().list() }
-  words.map(word => read_amount(word.trim()))
+  if content.has(',') {
+    return content.split(',').map(cell => read_amount(cell.trim()))
+  }
+
+  // Spaces only line numbers up, but each tab ends a spreadsheet's cell. To skip a blank one would
+  // give the numbers after it to the wrong keys.
+  if content.trim_end().split('\t').any(cell => cell.trim().is_empty()) { fail Problem.blank_cell }
+  content.words().map(word => read_amount(word))
 }
 
 fn read_amount(word: Str) -> Amount {
