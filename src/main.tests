@@ -538,3 +538,18 @@ test "tabs and comments that move no number are read" with scenarios {
     expect run_command("press job") == CommandResult { stdout: expected }
   })
 }
+
+test "a spreadsheet's error cell is refused and quoted, in either file" with scenarios {
+  problem = "looks like a spreadsheet's error. If it's a comment, put a space after the #"
+  with_files("0.6\t#REF!\t0\n0.2\t#REF!\t0.2\n0\t#REF!\t0.6\n", "20 30 40\n", () => {
+    expect run_command("press job") == refused("press: line 1: \"#REF!\" {problem}")
+  })
+
+  with_files("1,0\n#N/A,#N/A\n0,1\n", "20\n#N/A\n40\n", () => {
+    expect run_command("press job") == refused("press: line 2: \"#N/A\" {problem}")
+  })
+
+  with_files("1,0\n0,1\n", "20\n#N/A\n40\n", () => {
+    expect run_command("press job") == refused("job: line 2: \"#N/A\" {problem}")
+  })
+}
