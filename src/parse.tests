@@ -122,6 +122,35 @@ test "in a row with commas, tabs are only padding" {
   expect read_job("\t1,\t\t2\t\t", "3") == job_of([[1.0, 2.0]], [3.0])
 }
 
+test "an error cell anywhere is refused with its file and line, and quoted" (
+  seed: u32,
+  strips: Few,
+  keys: Few,
+) {
+  (source, separator) = (each(Source.all), each("\t", ",", " ", ", "))
+  error = each("#REF!", "#N/A", "#DIV/0!", "#VALUE!", "#NAME?", "#NUM!", "#NULL!", "#NV")
+  var cells = Cells.of(small_job(seed, strips, keys))
+  if each(true, false) { cells.coverage = cells.coverage[0].map(needed => [needed]) }
+
+  edit rows = if source is :spread { cells.spread } else { cells.coverage }
+  (at, place) = (Sim.below(rows.size), Sim.below(rows[0].size))
+  rows[at][place] = error
+  expect refusal(exported(cells.spread, separator), exported(cells.coverage, separator))
+    .starts_with("{source.name}: line {at + 1}: \"{error}\" ")
+}
+
+test "the first # starts a comment, unless a capital and then a capital or a slash follow it" {
+  marks = ["", " ", "#", "/", ".", "0", "@", "A", "M", "Z", "[", "a", "z", "É"]
+  (first, second, before) = (each(marks), each(marks), each("1\n", "1", "1 ", "1\t"))
+  is_error = first is "A" | "M" | "Z" and second is "A" | "M" | "Z" | "/"
+  spread = "{before}#{first}{second} was #REF!"
+  if is_error {
+    expect refusal(spread, "2").contains("#{first}{second}\" looks like a spreadsheet's error")
+  } else {
+    expect read_job(spread, "2") == job_of([[1.0]], [2.0])
+  }
+}
+
 test "any text is read or refused, with no panic" (spread: Text, coverage: Text) {
   _ = refusal(spread, coverage)
 }
