@@ -87,6 +87,9 @@ That prints:
 - **COVERAGE** has a number for each strip, in one row or one column. `-` reads standard input.
 - A row's numbers are separated by spaces or tabs, or else by commas, and `#` starts a comment. Any units will do, if both files measure ink in the same one.
 - A blank cell before a number is refused, so write out the zeros. In a row without commas, that's nothing but spaces before the first tab, or between two tabs. Tabs after the last number are ignored, and so are blank lines.
+- A spreadsheet's error cell, such as `#REF!` or `#N/A`, is refused. That's any line whose first `#` is followed at once by a capital from A to Z, and then by another or by `/`. `#Press 2` and `# was #REF!` are comments.
+- Every number is taken as ink, so a column of strip numbers is read as a key.
+- A file that's cut short inside its last number can be read as it stands.
 - Decimals take a point. "0,5" is two numbers.
 - A strip's error is the ink that it gets minus the ink that it needs.
 - Numbers are rounded to about six digits. The check is made before that, on the openings that `--full` prints, and those meet the limits exactly.

@@ -7,6 +7,7 @@ pub type Problem =
   | not_a_number(Text)
   | negative(Text)
   | blank_cell
+  | error_cell(Text)
   | uneven_row(found: Size, expected: Size)
   | no_numbers
   | not_a_list
@@ -20,6 +21,8 @@ pub fn Mistake.message(self) -> Text {
     :not_a_number(word) => "\"{word}\" isn't a number, or is too large"
     :negative(word) => "{word} is negative, and an amount of ink can't be"
     :blank_cell => "has a blank cell before a number. Fill it in, with 0 for no ink"
+    :error_cell(cell) =>
+      "\"{cell}\" looks like a spreadsheet's error. If it's a comment, put a space after the #"
     :uneven_row(found, expected) =>
       "has {found.with_noun("number", "numbers")}, but the first row has {expected}"
     :no_numbers => "has no numbers"
@@ -55,7 +58,10 @@ fn column(rows: [List<Amount>], at: Size) -> List<Amount> { rows.map(row => row[
 fn read_rows(text: Str, source: Source) -> List<List<Amount>> {
   var rows = List<List<Amount>>()
   for index, line in lines_of(text) {
-    content = line.cut('#').0
+    content = without_comment(line) catch problem {
+      fail Mistake { source, line: index + 1, problem }
+    }
+
     if content.is_blank() { continue }
 
     row = read_row(content) catch problem { fail Mistake { source, line: index + 1, problem } }
@@ -74,6 +80,20 @@ fn read_rows(text: Str, source: Source) -> List<List<Amount>> {
 // the rest of the file.
 fn lines_of(text: Str) -> List<Str> {
   text.trim_prefix("\u{feff}").lines().flat_map(line => line.split('\r').list())
+}
+
+const separators = ascii_set(" \t,")
+
+// A spreadsheet's error, such as #REF! or #N/A, stands where a number should be. As a comment, it
+// would hide that cell and the rest of its row.
+fn without_comment(line: Str) -> Str {
+  (content, some(comment)) = line.cut('#') else return line
+  if comment.bytes is ['A'..='Z', 'A'..='Z' | '/', ..] {
+    cells = line.split_in(separators)
+    fail Problem.error_cell(cells.first_where(cell => cell.has('#')) else panic("the line has a #"))
+  }
+
+  content
 }
 
 // A row is split at commas or at spaces and never at both, so that decimal commas, as in "0,5 0,3",
