@@ -553,3 +553,22 @@ test "a spreadsheet's error cell is refused and quoted, in either file" with sce
     expect run_command("press job") == refused("job: line 2: \"#N/A\" {problem}")
   })
 }
+
+fn click_refused(limit: Str) -> CommandResult {
+  refused("--click is larger than {limit}. Check the units (see --help)")
+}
+
+test "a click that's larger than a limit is refused, but not one that's equal" with scenarios {
+  with_files("1 0\n0 1\n", "100 0\n", () => {
+    expect run_command("--step 5 --click 6 press job") == click_refused("--step")
+    expect run_command("--max 5 --click 6 press job") == click_refused("--max")
+    expect run_command("--max 9 --step 5 --click 6 press job") == click_refused("--step")
+    expect run_command("--max 5 --step 9 --click 6 press job") == click_refused("--max")
+    expect run_command("--max 5 --step 5 --click 6 press job") == click_refused("--max")
+    for limit in ["--max", "--step"] {
+      expect run_command("{limit} 0.3 --click 0.30000000000000004 press job")
+        == click_refused(limit)
+      expect run_command("{limit} 0.3 --click 0.3 press job").exit_code == 0
+    }
+  })
+}
