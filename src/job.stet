@@ -24,7 +24,15 @@ pub data Job {
   effects: List<List<Amount>>,  // For each key, what an opening of 1 delivers to each strip.
   limits: Limits = Limits {},
   click: Limit? = none,  // The opening that one click of a key's dial gives.
-} where every effect in effects { effect.size == coverage.size }
+}
+  where every effect in effects { effect.size == coverage.size },
+    has_room_for(limits.max, click),
+    has_room_for(limits.step, click)
+
+// A limit with no room for one click would shut every key, or give them all one opening.
+pub fn has_room_for(limit: Limit?, click: Limit?) -> Bool {
+  if limit is some(room) and click is some(size) { size <= room } else { true }
+}
 
 test "an amount can't be negative, however slightly, or anything but finite" {
   expect Amount.of(each(-5e-324, -1.0, F64.infinity(), F64.nan())) is none
