@@ -23,7 +23,7 @@
 - A key whose ink would be under 10⁻¹² of the job's gets that least opening too. But a feeble key that only a limit holds back stays at that limit.
 - Limits that the answer without them already meets change no opening.
 - `--click` rounds the openings that the lines above give, including those of keys with no ink. One that's just halfway goes up, if the limits allow.
-- With `--click`, each limit counts as the whole clicks that fit in it. Keys that are then too far apart meet halfway, which can open a shut key, or move a key by several clicks on a long ramp. So a click that's larger than `--step` gives all keys one opening, and one that's larger than `--max` shuts them all.
+- With `--click`, each limit counts as the whole clicks that fit in it. Keys that are then too far apart meet halfway, which can open a shut key, or move a key by several clicks on a long ramp.
 - A key that stops at the last whole click short of a limit isn't `at max` or `at step limit`.
 - With `--click`, `--full` prints every digit of the clicks times the size, even more than a float holds.
 - The 1,000,000 clicks that a key may need are counted after rounding. More are refused even if the answer fails the check.

@@ -94,7 +94,7 @@ That prints:
 - A strip's error is the ink that it gets minus the ink that it needs.
 - Numbers are rounded to about six digits. The check is made before that, on the openings that `--full` prints, and those meet the limits exactly.
 - With limits, the answer has the least squared error of all settings within them. A key that delivers no ink gets the least opening that `--step` allows. A strip that's out of reach needs more ink supply.
-- With `--click`, the check is made before the rounding to clicks, so a better setting in clicks may exist. `--full` prints the rounded openings, which meet the limits exactly too. A key that would need more than 1,000,000 clicks is refused as bad input.
+- With `--click`, the check is made before the rounding to clicks, so a better setting in clicks may exist. `--full` prints the rounded openings, which meet the limits exactly too. A key that would need more than 1,000,000 clicks is refused as bad input. So is a click that's larger than `--max` or `--step`, though it can equal one.
 
 The exit code is 0 for an optimal answer, with or without flags, 1 for one that failed the check, 2 for bad input and 3 if the output was lost. A closed pipe ends it with 141. A press of 64 keys takes about 10 ms, and 1,000 keys by 1,000 strips take about 3 s. With limits, those take about 15 ms and 6 s. `--click` adds next to nothing.
 

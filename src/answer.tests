@@ -1,7 +1,7 @@
 import math
 import sim
 import ./job { Amount, Limits }
-import ./samples { Few, job_of, press_job, small_job, small_limits, squared_error }
+import ./samples { Few, job_of, press_job, small_click, small_job, small_limits, squared_error }
 
 test "an answer has each strip's ink and error" {
   answer = fit(job_of([[1.0], [1.0], [1.0], [1.0], [0.0]], [4.0, 4.0, 4.0, 4.0, 0.5]))
@@ -140,7 +140,7 @@ test "with a click, the strips are what the rounded openings leave, and the rest
   keys: Few,
 ) {
   limits = if each(true, false) { small_limits(seed) } else { Limits {} }
-  (job, click) = (Job { ..small_job(seed, strips, keys), limits }, each(0.125, 0.75, 1.0, 2.5))
+  (job, click) = (Job { ..small_job(seed, strips, keys), limits }, small_click(limits))
   (plain, rounded) = (fit(job), fit(Job { ..job, click }))
   expect plain.dials is none
   expect rounded.openings == plain.openings and rounded.out_of_reach == plain.out_of_reach

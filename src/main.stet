@@ -7,7 +7,7 @@ import system
 import ./alike
 import ./answer
 import ./dial { TooManyClicks }
-import ./job { Job, Limit, Limits, max_clicks }
+import ./job { Job, Limit, Limits, has_room_for, max_clicks }
 import ./parse
 import ./report
 import ./solver { Overflow }
@@ -23,6 +23,8 @@ data Options {
   click: Limit?,  // round the openings to whole clicks of this size
   full: Bool,     // print every digit
 }
+  where has_room_for(max, click), "--click is larger than --max. Check the units",
+    has_room_for(step, click), "--click is larger than --step. Check the units"
 
 Options is cli.Cli {
   spread as "SPREAD",

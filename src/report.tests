@@ -1,7 +1,7 @@
 // These tests read a report back, as the operator would, and compare it with the answer.
 import ./alike
 import ./answer { fit }
-import ./samples { Few, job_of, small_job, small_limits }
+import ./samples { Few, job_of, small_click, small_job, small_limits }
 
 // The words of each row of a table, without its heading.
 fn rows_of(report: Str, table_at: Size) -> List<List<Str>> {
@@ -145,8 +145,8 @@ test "with a click, each key's row has its clicks, and notes on its rounded open
   strips: Few,
   keys: Few,
 ) {
-  (limits, click, precision) =
-    (small_limits(seed), each(0.125, 0.75, 1.0, 2.5), each(Precision.all))
+  limits = small_limits(seed)
+  (click, precision) = (small_click(limits), each(Precision.all))
   job = Job { ..small_job(seed, strips, keys), limits, click }
   fitted = fit(job)
   rows = rows_of(render(job, fitted, [], precision), 0)

@@ -1,6 +1,6 @@
 // Jobs for the tests.
 import random
-import ./job { Amount, Job, Limits }
+import ./job { Amount, Job, Limit, Limits, has_room_for }
 
 // Each row has what every key delivers to one strip.
 pub fn job_of(rows: [List<Amount>], coverage: [Amount]) -> Job {
@@ -21,6 +21,12 @@ pub fn small_limits(seed: u32) -> Limits {
   var rng = random.new(~seed)
   (most, step) = (F64(1 + rng.below(6)), F64(1 + rng.below(2)))
   each(Limits { max: most }, Limits { step }, Limits { max: most, step })
+}
+
+// Each of these is exact as a float. Those that the command would refuse are left out.
+pub fn small_click(limits: Limits) -> Limit {
+  sizes: List<Limit> = [0.125, 0.75, 1.0, 2.5]
+  each(sizes.filter(size => has_room_for(limits.max, size) and has_room_for(limits.step, size)))
 }
 
 // This goes by floats, and allows them to be over a limit by `slack`.
