@@ -572,3 +572,94 @@ test "a click that's larger than a limit is refused, but not one that's equal" w
     }
   })
 }
+
+test "a step that isn't whole clicks doesn't let idle keys starve a working one" with scenarios {
+  expected = """
+    Key  Opening  Clicks
+      1  99.0000      33  at step limit
+      2  96.0000      32  at step limit, delivers no ink
+      3  93.0000      31  at step limit, delivers no ink
+      4  90.0000      30  at step limit, delivers no ink
+      5  87.0000      29  at step limit, delivers no ink
+      6  84.0000      28  at step limit, delivers no ink
+      7  81.0000      27  at step limit, delivers no ink
+      8  78.0000      26  at step limit, delivers no ink
+      9  75.0000      25  at step limit, delivers no ink
+     10  72.0000      24  at step limit, delivers no ink
+     11  69.0000      23  at step limit, delivers no ink
+     12  66.0000      22  at step limit, delivers no ink
+     13  63.0000      21  at step limit, delivers no ink
+     14  60.0000      20  at step limit, delivers no ink
+     15  57.0000      19  at step limit, delivers no ink
+     16  54.0000      18  at step limit, delivers no ink
+     17  51.0000      17  at step limit, delivers no ink
+     18  48.0000      16  at step limit, delivers no ink
+     19  45.0000      15  at step limit, delivers no ink
+     20  42.0000      14  at step limit, delivers no ink
+     21  39.0000      13  at step limit, delivers no ink
+     22  36.0000      12  at step limit, delivers no ink
+     23  33.0000      11  at step limit, delivers no ink
+     24  30.0000      10  at step limit, delivers no ink
+
+    Strip   Needed  Delivered   Error
+        1  100.000     99.000  -1.000
+
+    {rounded_verdict}
+
+    """
+  with_files("1{" 0".repeat(23)}\n", "100\n", () => {
+    expect run_command("--step {each(3, 5)} --click 3 press job")
+      == CommandResult { stdout: expected }
+  })
+}
+
+test "the notes and the strips out of reach go by the whole clicks in each limit" with scenarios {
+  expected = """
+    Key  Opening  Clicks
+      1  96.0000      16  at max
+      2  90.0000      15  at step limit
+      3  66.0000      11  at step limit
+      4  48.0000       8  at step limit
+      5  72.0000      12  at step limit
+      6  48.0000       8  at step limit
+      7  24.0000       4  at step limit
+      8        0       0  shut, at step limit
+
+    Strip   Needed  Delivered     Error
+        1  90.0000    75.6000  -14.4000
+        2  98.0000    86.4000  -11.6000
+        3  50.0000    67.2000  +17.2000
+        4  50.0000    56.4000   +6.4000
+        5  90.0000    62.4000  -27.6000
+        6  50.0000    48.0000   -2.0000
+        7   0.0000    24.0000  +24.0000
+        8   0.0000     4.8000   +4.8000
+
+    {rounded_verdict}
+    Out of reach: even with every key at max, too little ink gets to strips 1 and 2.
+
+    """
+  spread = """
+    0.6 0.2 0 0 0 0 0 0
+    0.2 0.6 0.2 0 0 0 0 0
+    0 0.2 0.6 0.2 0 0 0 0
+    0 0 0.2 0.6 0.2 0 0 0
+    0 0 0 0.2 0.6 0.2 0 0
+    0 0 0 0 0.2 0.6 0.2 0
+    0 0 0 0 0 0.2 0.6 0.2
+    0 0 0 0 0 0 0.2 0.6
+    """
+  with_files(spread, "90 98 50 50 90 50 0 0\n", () => {
+    limits = each("--max 96 --step 24", "--max 100 --step 29")
+    expect run_command("{limits} --click 6 press job") == CommandResult { stdout: expected }
+  })
+}
+
+test "three clicks of 0.1 fit in a limit of 0.3, and in nothing less" with scenarios {
+  with_files("1 0\n0 1000\n", "1 0\n", () => {
+    option = each("--max", "--step")
+    (limit, row) =
+      each(("0.3", "1      0.3       3  at"), ("0.29999999999999993", "1      0.2       2  at"))
+    expect run_command("{option} {limit} --click 0.1 --full press job").stdout.contains(row)
+  })
+}
