@@ -65,7 +65,7 @@ pub fn fit(job: Job) -> Answer {
     is_a_run_at_fault(result.improvable_keys, exact.sheet_of(job, result.openings))
   }
 
-  // A job with a click gets the nearest clicks, wherever the limits allow them.
+  // A job with a click gets the nearest clicks to the openings that were checked.
   claim if succeeds { (result.dials is none) == (job.click is none) }
   claim if succeeds and result.dials is some(rounded) {
     are_the_clicks_to_dial(rounded.clicks, exact.sheet_of(job, result.openings))
@@ -164,7 +164,7 @@ fn keys_of_improvable_run(sheet: Sheet) -> List<Size> {
 }
 
 spec fn are_the_clicks_to_dial(clicks: [Int], sheet: Sheet) -> Bool {
-  sheet.click is some(click) and rounding.is_nearest_if_possible(sheet, click.value(), clicks)
+  sheet.click is some(click) and rounding.is_nearest(sheet, click.value(), clicks)
 }
 
 spec fn are_the_keys_at_fault(keys: [Size], sheet: Sheet) -> Bool {

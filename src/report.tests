@@ -1,4 +1,5 @@
 // These tests read a report back, as the operator would, and compare it with the answer.
+import sim
 import ./alike
 import ./answer { fit }
 import ./samples { Few, job_of, small_click, small_job, small_limits }
@@ -164,4 +165,33 @@ test "with a click, each key's row has its clicks, and notes on its rounded open
     expect notes.contains("at step limit")
       == neighbors.any(other => limits.step == (other - opening).abs())
   }
+}
+
+// Returns a limit that's a number of thousandths of a click.
+fn limit_at(thousandths: Int, click: Limit) -> Limit {
+  (digits, exponent) = click.decimal_digits() else panic("a click is finite")
+  number_in("{i128(digits) * thousandths}e{exponent - 3}")
+}
+
+test "limits that hold the same whole clicks give the same report" (
+  seed: u32,
+  strips: Few,
+  keys: Few,
+) {
+  // A float can't hold most multiples of the last click, so its limits start just above them.
+  (click, least_spare) = each((0.1, 0), (0.07, 0), (1.5, 0), (0.3333333333333333, 1))
+  (has_max, has_step) = each((true, false), (false, true), (true, true))
+  (most, step) = (1000 * (1 + Sim.below(20)), 1000 * (1 + Sim.below(8)))
+  reports = [least_spare, 1 + Sim.below(999), 999].map(spare => {
+    limits = Limits {
+      max: if has_max { limit_at(most + spare, click) } else { none },
+      step: if has_step { limit_at(step + spare, click) } else { none },
+    }
+
+    job = Job { ..small_job(seed, strips, keys), limits, click }
+    render(job, fit(job), [], :full)
+  })
+
+  expect reports[0].contains("Rounded to whole clicks")
+  for report in reports { expect report == reports[0] }
 }
