@@ -1,7 +1,7 @@
 # Notes
 
 ## Open questions about the spec
-- **What if the nearest clicks would break `--max` or `--step`?** Taken as: rule 1 wins, and just then a key gets a click that isn't its nearest. With `--max 100 --click 6`, a key at 100 gets 16 clicks (96), and not 17 (102). The report doesn't mark such a key. The alternative is to refuse a limit that isn't a whole number of clicks, since only such a limit can clash.
+None.
 
 ## Rules that must always hold
 1. No opening is ever negative or above `--max`, and no two neighbors differ by more than `--step`. This is exact for the openings that `--full` prints, with `--click` too.
@@ -9,9 +9,11 @@
 3. Keys that the data can't tell apart are flagged together, so I never trust an arbitrary split.
 4. The error shown for a strip is what the openings really leave there. With `--click`, those are the rounded openings.
 5. A mistake in a file is refused with its place, and never turned into an answer. Neither a blank cell nor a spreadsheet's error cell ever moves a number to another key. README.md names the mistakes that can't be seen.
-6. With `--click`, every opening is its number of clicks times the size, to 15 digits.
+6. With `--click`, every opening is its number of clicks times the size, to 15 digits, and that's the click nearest to its checked opening.
+7. With `--click`, limits that hold the same whole clicks give the same report.
 
 ## Other rules that a user would notice
+- With `--click`, `--max` and `--step` mean the whole clicks that fit in them, in all of these lines.
 - There's no upper limit on an opening unless `--max` gives one.
 - A negative number in either file is refused.
 - Flags depend on the spreading matrix alone, so a group is flagged even if this job leaves some or all of its keys shut, or the limits settle its split.
@@ -22,9 +24,7 @@
 - A key that delivers no ink is marked so, and is in no group. It gets the least opening that `--step` allows, given the keys that do deliver, and is shut without `--step`.
 - A key whose ink would be under 10⁻¹² of the job's gets that least opening too. But a feeble key that only a limit holds back stays at that limit.
 - Limits that the answer without them already meets change no opening.
-- `--click` rounds the openings that the lines above give, including those of keys with no ink. One that's just halfway goes up, if the limits allow.
-- With `--click`, each limit counts as the whole clicks that fit in it. Keys that are then too far apart meet halfway, which can open a shut key, or move a key by several clicks on a long ramp.
-- A key that stops at the last whole click short of a limit isn't `at max` or `at step limit`.
+- `--click` rounds the openings that the lines above give, including those of keys with no ink. One that's just halfway goes up.
 - With `--click`, `--full` prints every digit of the clicks times the size, even more than a float holds.
 - The 1,000,000 clicks that a key may need are counted after rounding. More are refused even if the answer fails the check.
 - A key's notes come in this order: `shut`, `at max`, `at step limit`, `delivers no ink`, `alike group N`. Only an opening of 0 is `shut`. `at max` and `at step limit` allow for rounding of 10⁻¹² of the opening, or of the higher of the two neighbors.

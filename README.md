@@ -54,7 +54,9 @@ That prints:
     Alike group 1: the data can't tell keys 4 and 5 apart. Don't trust the split between them.
 
 ## Whole clicks of the dial
-`--click` gives the opening of one click, and each opening is then rounded to the nearest whole number of them. The keys' notes and the strip table are about the rounded openings. The limits still hold: where the nearest clicks would break `--max` or `--step`, keys get others that don't. That can only happen if a limit isn't a whole number of clicks.
+`--click` gives the opening of one click, and each opening is then rounded to the nearest whole number of them. The keys' notes and the strip table are about the rounded openings.
+
+Each limit counts from the start as the whole clicks that fit in it, so the nearest clicks never break it. `--step 5 --click 3` prints just what `--step 3 --click 3` does, and `--max 100 --click 6` what `--max 96 --click 6` does. That includes the check, the notes and the strips that are out of reach. Three clicks of 0.1 fit in 0.3.
 
     tmp/inkkeys --click 2 --max 60 --step 50 examples/press.txt examples/job.txt
 
@@ -106,12 +108,12 @@ The exit code is 0 for an optimal answer, with or without flags, 1 for one that 
 
 ## What's proved, and what's tested
 Proved:
-- Every answer is checked, on the job's own numbers and limits. Each number counts as the shortest decimal that prints it, so 0.1 is exactly a tenth. With `--click`, the openings are checked before they're rounded.
+- Every answer is checked, on the job's own numbers and limits. Each number counts as the shortest decimal that prints it, so 0.1 is exactly a tenth. With `--click`, the openings are checked before they're rounded, and the limits for the check and for the strips out of reach are exactly the whole clicks that fit in those given.
 - Without limits, the check passes just when every key meets the dual conditions, within the tolerance, and it names the keys that don't. If it passes, no move of any one key, of any size and in either direction, saves more than the tolerance.
 - With limits, the check passes just when no run of neighbors has a move, within the limits, that saves more than the tolerance. Otherwise it names a run that has one.
 - If the check passes, the verdict begins with "Optimal", or with `--click` "Rounded", and the exit code is 0. If not, they're "NOT OPTIMAL" and 1.
 - The strips that are out of reach are exactly those that need more than they'd get with every key at the maximum.
-- With `--click`, the clicks times the size meet both limits exactly. If the limits let all of the keys have their nearest click at once, they all get it.
+- With `--click`, every key gets the click that's nearest to its checked opening, and the clicks times the size meet both limits, as they were given, exactly.
 - A job isn't refused for too many clicks unless an opening is above 1,000,000 of them.
 - The answer has every strip, in order, with what it needs. Its ink and its error are exactly what the openings leave, rounded once to a float. With `--click`, those are the rounded openings.
 - Two keys are in one group if their patterns measure as alike, or if the search for blends links them. Keys are only grouped by a chain of such pairs.
@@ -130,7 +132,7 @@ Only tested:
 - The solver for limits, against trying every way that the keys can meet them, and with keys of very different strengths. That a key with no ink gets the least opening is only tested too.
 - Working out a key's pattern, measuring how alike two are, and which keys the search for blends links. The groups are compared with a plain version of the rules, a blend that's planted among other keys has to be found exactly, and any key on which two equally good answers disagree has to be flagged.
 - The thresholds for flags, for a shut key, for `at max` and for `at step limit`, each from just above and just below.
-- How near any key is to its best opening, once the nearest clicks would break a limit anywhere on the press. The clicks are compared with every way to round each key up or down. Where none of those meets the limits, keys can move by several clicks, and shut keys can open. The report doesn't mark them.
-- Reading the options and the files, and handing the exit code to the system.
+- That limits which hold the same whole clicks give the same report.
+- Reading the options and the files, and handing the exit code to the system. That includes refusing a click that's larger than a limit, and blank cells and error cells, which are tried anywhere in drawn spreadsheets.
 - The report's text, apart from the verdict's first words. That includes a key's notes, that its opening is printed as its clicks times the size, and the line about strips that are out of reach. Its tables are read back and compared with the answer and the groups, in many units.
 - Stet's own conversions between floats and decimal digits, which the proofs take as given. A script checks the built program's output against its input files in exact fractions.

@@ -1,9 +1,10 @@
 // The solver proposes the openings, and the check decides whether they're optimal.
 import big { Integer }
+import ./blade
 import ./check
 import ./dial
 import ./exact { Sheet }
-import ./job { Amount, Clicks, Job }
+import ./job { Amount, Clicks, Job, Limits }
 import ./limited
 import ./optimality
 import ./rounding
@@ -18,6 +19,8 @@ pub data Dials { clicks: List<Clicks>, openings: List<Amount> }
 
 // Only `fit` can make one, so no answer skips the check.
 pub type Answer {
+  // What the openings were fitted to. With a click, that's the whole clicks in the job's limits.
+  pub readonly limits: Limits,
   // These are the ones that were checked, before any rounding to clicks.
   pub readonly openings: List<Amount>,
   // Only a job with a click has these.
@@ -34,35 +37,43 @@ pub fn Answer.is_optimal(self) -> Bool { @improvable_keys.is_empty() }
 pub fn fit(job: Job) -> Answer {
   claim if succeeds { result.openings.size == job.effects.size }
 
-  // The other claims are about this sheet, which has the job's own numbers and the openings.
+  // The other claims are about two sheets. The first has the job's own numbers and the openings.
   claim if succeeds {
     exact.sheet_of(job, result.openings).holds(job, result.openings)
   }
 
+  // The one that's checked is the same, except that with a click its limits are whole clicks.
+  claim if succeeds {
+    rounding.is_in_whole_clicks(
+      checked_sheet(job, result.openings),
+      exact.sheet_of(job, result.openings),
+    )
+  }
+
   claim if succeeds and result.is_optimal() and not job.limits.has_any() {
-    optimality.is_optimal(exact.sheet_of(job, result.openings))
+    optimality.is_optimal(checked_sheet(job, result.openings))
   }
 
   claim if succeeds {
-    run_optimality.is_within_limits(exact.sheet_of(job, result.openings))
+    run_optimality.is_within_limits(checked_sheet(job, result.openings))
   }
 
   claim if succeeds and result.is_optimal() and job.limits.has_any() {
-    run_optimality.is_optimal(exact.sheet_of(job, result.openings))
+    run_optimality.is_optimal(checked_sheet(job, result.openings))
   }
 
   claim if succeeds {
-    are_the_strips_out_of_reach(result.out_of_reach, exact.sheet_of(job, result.openings))
+    are_the_strips_out_of_reach(result.out_of_reach, checked_sheet(job, result.openings))
   }
 
   // Without limits, the keys that are named as being at fault are exactly those that are.
   claim if succeeds and not job.limits.has_any() {
-    are_the_keys_at_fault(result.improvable_keys, exact.sheet_of(job, result.openings))
+    are_the_keys_at_fault(result.improvable_keys, checked_sheet(job, result.openings))
   }
 
   // With limits, they're a run that some move would improve.
   claim if succeeds and not result.is_optimal() and job.limits.has_any() {
-    is_a_run_at_fault(result.improvable_keys, exact.sheet_of(job, result.openings))
+    is_a_run_at_fault(result.improvable_keys, checked_sheet(job, result.openings))
   }
 
   // A job with a click gets the nearest clicks to the openings that were checked.
@@ -71,7 +82,7 @@ pub fn fit(job: Job) -> Answer {
     are_the_clicks_to_dial(rounded.clicks, exact.sheet_of(job, result.openings))
   }
 
-  // What the operator is told to set is never more than the press can reach.
+  // What the operator is told to set is within the limits as they were given.
   claim if succeeds {
     run_optimality.is_within_limits(as_set(exact.sheet_of(job, result.openings), result.dials))
   }
@@ -83,12 +94,13 @@ pub fn fit(job: Job) -> Answer {
       and are_true_strips(
         result.strips,
         job,
-        as_set(exact.sheet_of(job, result.openings), result.dials),
+        as_set(checked_sheet(job, result.openings), result.dials),
       )
   }
 
-  openings = if job.limits.has_any() { limited.solve(job) } else { solver.solve(job) }
-  sheet = exact.sheet_of(job, openings)
+  limits = blade.in_whole_clicks(job.limits, job.click)
+  openings = if limits.has_any() { limited.solve(Job { ..job, limits }) } else { solver.solve(job) }
+  sheet = checked_sheet(job, openings)
   if not run_check.is_within_limits(sheet) { panic("the solver keeps within the limits") }
 
   improvable_keys = if job.limits.has_any() {
@@ -100,14 +112,20 @@ pub fn fit(job: Job) -> Answer {
   out_of_reach = run_check.strips_out_of_reach(sheet)
   dials = if sheet.click is some(click) { some(dials_for(sheet, click)) } else { none }
   strips = strips_of(job, as_set(sheet, dials))
-  Answer { openings, dials, strips, improvable_keys, out_of_reach }
+  Answer { limits, openings, dials, strips, improvable_keys, out_of_reach }
+}
+
+// The check works out the whole clicks for itself, since a float can't always hold them.
+fn checked_sheet(job: Job, openings: [Amount]) -> Sheet {
+  dial.in_whole_clicks(exact.sheet_of(job, openings))
 }
 
 fn dials_for(sheet: Sheet, click: Integer) -> Dials {
-  require click.sign() > 0
+  proved require rounding.has_whole_limits(sheet, click.value()),
+    run_optimality.is_within_limits(sheet)
   claim if succeeds {
     rounding.is_allowed(sheet, click.value(), result.clicks)
-      and rounding.is_nearest_if_possible(sheet, click.value(), result.clicks)
+      and rounding.is_nearest(sheet, click.value(), result.clicks)
   }
 
   clicks = dial.clicks_for(sheet, click)

@@ -1,6 +1,7 @@
 import math
+import random
 import sim
-import ./job { Amount, Limits }
+import ./job { Amount, Limit, Limits }
 import ./samples { Few, job_of, press_job, small_click, small_job, small_limits, squared_error }
 
 test "an answer has each strip's ink and error" {
@@ -134,14 +135,15 @@ test "a key that's coming down stops at a far stronger key's tiny opening, and n
   expect fit(job).is_optimal()
 }
 
-test "with a click, the strips are what the rounded openings leave, and the rest is unchanged" (
+test "a click rounds the answer for the limits' whole clicks, and the strips are about that" (
   seed: u32,
   strips: Few,
   keys: Few,
 ) {
   limits = if each(true, false) { small_limits(seed) } else { Limits {} }
   (job, click) = (Job { ..small_job(seed, strips, keys), limits }, small_click(limits))
-  (plain, rounded) = (fit(job), fit(Job { ..job, click }))
+  plain = fit(Job { ..job, limits: samples.whole_limits(limits, click) })
+  rounded = fit(Job { ..job, click })
   expect plain.dials is none
   expect rounded.openings == plain.openings and rounded.out_of_reach == plain.out_of_reach
   expect rounded.is_optimal()
@@ -150,6 +152,7 @@ test "with a click, the strips are what the rounded openings leave, and the rest
   dials = rounded.dials else panic("a job with a click has dials")
   expect dials.openings == dials.clicks.map(count => F64(count) * click)
   expect samples.are_within(limits, dials.openings)
+  for key, opening in dials.openings { expect (opening - plain.openings[key]).abs() <= click / 2.0 }
   for at, strip in rounded.strips {
     ink = math.dot(job.effects.map(effect => effect[at]), dials.openings)
     expect strip
@@ -162,4 +165,29 @@ test "an opening or its ink that rounding makes too large for a float is refused
   job = job_of([[strength]], [needed])
   expect fit(job).is_optimal()
   expect fit(Job { ..job, click }) fails Overflow {}
+}
+
+// The solver's limits are floats and the check's are exact, and `fit` stops if the first are wider.
+test "a click with any digits passes the check, at any number of clicks in a limit" (
+  seed: u32,
+  strips: Few,
+  keys: Few,
+) {
+  var rng = random.new(seed)
+  (small, unit) = (small_job(seed, strips, keys), each(1e-200, 1.0, 1e200))
+  click: Limit = unit * (0.01 + rng.float())
+  limits = Limits {
+    max: click * each(1.0, 1.0 + 9.0 * rng.float(), 1e100),
+    step: click * each(3.0, 1.0 + 4.0 * rng.float(), 1e100),
+  }
+
+  job = Job { ..small, coverage: small.coverage.map(amount => amount * unit), limits, click }
+  expect fit(job).is_optimal()
+}
+
+test "a strip is out of reach by every digit of the whole clicks, even more than a float holds" {
+  // Seven clicks fit, and come to 2.3333333333333331.
+  (needed, is_short) = each((2.5666666666666664, false), (2.566666666666667, true))
+  job = Job { ..job_of([[1.1]], [needed]), limits: Limits { max: 2.4 }, click: 0.3333333333333333 }
+  expect fit(job).out_of_reach.has(0) == is_short
 }

@@ -9,6 +9,26 @@ import ./job { Amount, Limit, Limits }
 // rounding. It's shut, and its neighbors come down to suit.
 const rounding_share = 1e-13
 
+// Returns the limits to fit the openings to. With a click, each is the whole clicks that fit in it.
+pub fn in_whole_clicks(limits: Limits, click: Limit?) -> Limits {
+  size = click else return limits
+  Limits {
+    max: limits.max.map(most => whole_part(most, size)),
+    step: limits.step.map(step => whole_part(step, size)),
+  }
+}
+
+// If the whole clicks come to more digits than a float holds, this is the float just below them.
+fn whole_part(limit: Limit, click: Limit) -> Limit {
+  (room, size) = (Exact.of(limit), Exact.of(click))
+  exponent = min(room.exponent, size.exponent)
+  count = room.digits_at(exponent).div_rem_floor(size.digits_at(exponent))
+    else panic("a click is above 0")
+  whole = Exact { ..size, digits: size.digits.mul(count.quotient) }
+  nearest = whole.to_float()
+  if whole.plus(-nearest).digits.sign() < 0 { nearest.nextafter(0.0) } else { nearest }
+}
+
 pub fn allows(limits: Limits, openings: [Amount]) -> Bool {
   if limits.max is some(most) and openings.any(opening => opening > most) { return false }
   step = limits.step else return true
@@ -65,33 +85,40 @@ fn neighbors(keys: Size) -> List<(Size, Size)> {
 
 // Returns the highest opening that's no more than a step above `low`.
 fn step_above(low: Amount, step: Limit) -> Amount {
-  nearest = sum([low, step]).to_float()
+  nearest = Exact.of(low).plus(step).to_float()
   if exceeds(nearest, low, step) { nearest.nextafter(0.0) } else { nearest }
 }
 
 // Returns the lowest opening that's no more than a step below `high`, which is above the step.
 fn step_below(high: Amount, step: Limit) -> Amount {
-  nearest = sum([high, -step]).to_float()
+  nearest = Exact.of(high).plus(-step).to_float()
   if exceeds(high, nearest, step) { nearest.nextafter(high) } else { nearest }
 }
 
 // Whether `high` is more than a step above `low`.
-fn exceeds(high: F64, low: F64, step: Limit) -> Bool { sum([high, -low, -step]).digits.sign() > 0 }
+fn exceeds(high: F64, low: F64, step: Limit) -> Bool {
+  Exact.of(high).plus(-low).plus(-step).digits.sign() > 0
+}
 
 // The number `digits * 10^exponent`.
 data Exact { digits: Integer, exponent: Int }
 
-fn sum(numbers: [F64]) -> Exact {
-  terms = numbers.map(number => number.decimal_digits() else panic("openings are finite"))
-  exponent = terms.map(term => term.1).min() else panic("a sum has a term")
-  var digits = Integer.from_int(0)
-  for term in terms {
-    digits = digits.add(Integer.from_int(10).pow(term.1 - exponent).mul_int(term.0))
-  }
+fn Exact.of(number: F64) -> Exact {
+  (digits, exponent) = number.decimal_digits() else panic("openings and limits are finite")
+  Exact { digits: Integer.from_int(digits), exponent }
+}
 
-  Exact { digits, exponent }
+// Returns the digits that it has with an exponent that's no higher than its own.
+fn Exact.digits_at(self, exponent: Int) -> Integer {
+  Integer.from_int(10).pow(@exponent - exponent).mul(@digits)
+}
+
+fn Exact.plus(self, number: F64) -> Exact {
+  other = Exact.of(number)
+  exponent = min(@exponent, other.exponent)
+  Exact { digits: @digits_at(exponent).add(other.digits_at(exponent)), exponent }
 }
 
 fn Exact.to_float(self) -> F64 {
-  "{@digits}e{@exponent}".to_float() else panic("the sum is below an opening")
+  "{@digits}e{@exponent}".to_float() else panic("it's no more than an opening or a limit")
 }

@@ -26,62 +26,27 @@ test "a key can have 1,000,000 clicks after rounding, and no more" {
   expect clicks_at([0.0, 1e308, 1.0], 5e-324) fails TooManyClicks { key: 1 }
 }
 
-test "a key stops at the last click under the maximum" {
-  expect clicks_at([100.0, 97.0, 50.0], 6.0, Limits { max: 100.0 }) == [16, 16, 8]
-  expect clicks_at([0.3], 0.1, Limits { max: 0.3 }) == [3]
+test "each limit is cut down to the whole clicks that fit in it" {
+  job = Job { coverage: [], effects: [], limits: Limits { max: 0.39, step: 0.3 }, click: 0.1 }
+  sheet = in_whole_clicks(exact.sheet_of(job, []))
+  expect sheet.max is some(most) and sheet.step is some(step) and "{most} {step}" == "30 30"
 }
 
-test "where the nearest clicks would break the step, the key that loses less gives way" {
-  limits = Limits { step: 2.5 }
-  expect clicks_at([10.4, 12.9, 12.2], 1.0, limits) == [11, 13, 12]
-  expect clicks_at([10.1, 12.6, 12.2], 1.0, limits) == [10, 12, 12]
+test "openings that are halfway all go up, so they stay a step apart" {
+  expect clicks_at([0.5, 1.5, 2.5], 1.0, Limits { step: 1.0 }) == [1, 2, 3]
+  expect clicks_at([0.45, 0.35, 0.25], 0.1, Limits { step: 0.1 }) == [5, 4, 3]
+}
+
+test "openings that are at a limit stay there" {
+  expect clicks_at([0.3], 0.1, Limits { max: 0.3 }) == [3]
   expect clicks_at([0.4, 0.3, 0.2], 0.1, Limits { step: 0.1 }) == [4, 3, 2]
 }
 
-test "an opening that's halfway goes whichever way the limits allow" {
-  expect clicks_at([1.0, 2.5], 1.0, Limits { step: 1.5 }) == [1, 2]
-  expect clicks_at([0.5, 2.0], 1.0, Limits { step: 1.5 }) == [1, 2]
-  expect clicks_at([2.5], 1.0, Limits { max: 2.5 }) == [2]
-}
-
-test "both ends of a ramp that's too steep for whole clicks give way" {
-  expect clicks_at([0.0, 1.9, 3.8, 5.7], 1.0, Limits { step: 1.9 }) == [1, 2, 3, 4]
-}
-
-test "a key that the maximum holds down doesn't pull its neighbor up" {
-  expect clicks_at([10.9, 9.4], 1.0, Limits { max: 10.9, step: 1.5 }) == [10, 9]
-}
-
-// Tries every way to round each opening up or down. Returns how far the best of those that are
-// within the limits moves the key that it moves most.
-fn least_move(openings: [Amount], click: F64, limits: Limits) -> F64? {
-  var moves = List<F64>()
-  for choice in 0..1 << openings.size {
-    rounded = List.filled_by(openings.size, key => {
-      clicks = openings[key] / click
-      click * if (choice >> key) % 2 == 0 { clicks.floor() } else { clicks.ceil() }
-    })
-
-    if are_within(limits, rounded) { moves.push(largest_move(openings, rounded)) }
-  }
-
-  moves.min()
-}
-
-fn largest_move(openings: [Amount], rounded: [F64]) -> F64 {
-  var largest = 0.0
-  for key, opening in openings { largest = max(largest, (rounded[key] - opening).abs()) }
-  largest
-}
-
 // These are all whole numbers, so the floats are exact, and ties are common.
-test "clicks keep within the limits, as near as any rounding up or down does" (
-  seed: u32,
-  keys: Few,
-) {
+test "the nearest clicks keep within limits of whole clicks" (seed: u32, keys: Few) {
   var rng = random.new(seed)
   size = each(1..=8)
-  (most, step, click) = (size + rng.below(40), size + rng.below(14), F64(size))
+  (most, step, click) = (size * (1 + rng.below(40)), size * (1 + rng.below(14)), F64(size))
   var openings = List<Amount>(), height = rng.below(most + 1)
   for _ in 0..keys {
     openings.push(F64(height))
@@ -93,7 +58,5 @@ test "clicks keep within the limits, as near as any rounding up or down does" (
   limits = Limits { max: each<Limit?>(none, F64(most)), step: each<Limit?>(none, F64(step)) }
   rounded = clicks_at(openings, click, limits).map(clicks => F64(clicks) * click)
   expect are_within(limits, rounded)
-  if least_move(openings, click, limits) is some(least) {
-    expect largest_move(openings, rounded) == least
-  }
+  for key, opening in openings { expect (rounded[key] - opening).abs() <= click / 2.0 }
 }

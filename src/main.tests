@@ -471,24 +471,29 @@ test "a key that would need more than 1,000,000 clicks is refused" with scenario
   })
 }
 
-test "the limits hold where the nearest clicks would break them" with scenarios {
-  // The nearest clicks are 17, 13 and 10, which give 102, 78 and 60.
+test "the limits hold where the clicks nearest to the job's needs would break them" with scenarios {
+  // Those are 17, 13 and 10, which give 102, 78 and 60.
+  out_of_reach = "\nOut of reach: even with every key at max, too little ink gets to strip 1."
+  (limits, first_notes, other_notes, ending) = each(
+    ("--max 100", "  at max", "", out_of_reach),
+    ("--step 20", "  at step limit", "  at step limit", ""),
+    ("--max 100 --step 20", "  at max, at step limit", "  at step limit", out_of_reach),
+  )
   expected = """
     Key  Opening  Clicks
-      1  96.0000      16
-      2  78.0000      13
-      3  60.0000      10
+      1  96.0000      16{first_notes}
+      2  78.0000      13{other_notes}
+      3  60.0000      10{other_notes}
 
     Strip   Needed  Delivered   Error
         1  100.000     96.000  -4.000
         2   80.000     78.000  -2.000
         3   61.000     60.000  -1.000
 
-    {rounded_verdict}
+    {rounded_verdict}{ending}
 
     """
   with_files(plain_press, "100 80 61\n", () => {
-    limits = each("--max 100", "--step 20", "--max 100 --step 20")
     expect run_command("--click 6 {limits} press job") == CommandResult { stdout: expected }
   })
 }

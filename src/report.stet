@@ -64,8 +64,8 @@ fn key_table(job: Job, answer: Answer, alike_groups: [List<Size>], precision: Pr
   for key, opening in openings {
     var notes = List<Text>()
     if opening == 0.0 { notes.push("shut") }
-    if is_at_max(job.limits, opening) { notes.push("at max") }
-    if is_at_step_limit(job.limits, openings, key) { notes.push("at step limit") }
+    if is_at_max(answer.limits, opening) { notes.push("at max") }
+    if is_at_step_limit(answer.limits, openings, key) { notes.push("at step limit") }
     if job.effects[key].all(amount => amount == 0.0) { notes.push("delivers no ink") }
     if alike_groups.find_where(group => group.has(key)) is some(at) {
       notes.push(group_name(at).lower_ascii())

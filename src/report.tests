@@ -155,15 +155,16 @@ test "with a click, each key's row has its clicks, and notes on its rounded open
   expect rows.size == keys
 
   openings = rows.map(row => number_in(row[2]) * click)
+  whole = samples.whole_limits(limits, click)
   for key, opening in openings {
     expect number_in(rows[key][1]) == opening and rows[key][2] == "{dials.clicks[key]}"
 
     notes = rows[key][3..].join(" ")
     neighbors = openings[max(key - 1, 0)..min(key + 2, keys)]
     expect notes.contains("shut") == (opening == 0.0)
-    expect notes.contains("at max") == (limits.max == opening)
+    expect notes.contains("at max") == (whole.max == opening)
     expect notes.contains("at step limit")
-      == neighbors.any(other => limits.step == (other - opening).abs())
+      == neighbors.any(other => whole.step == (other - opening).abs())
   }
 }
 

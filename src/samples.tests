@@ -29,6 +29,14 @@ pub fn small_click(limits: Limits) -> Limit {
   each(sizes.filter(size => has_room_for(limits.max, size) and has_room_for(limits.step, size)))
 }
 
+// The whole clicks that fit in each limit. Floats get this right for small limits and clicks.
+pub fn whole_limits(limits: Limits, click: Limit) -> Limits {
+  Limits {
+    max: limits.max.map(most => (most / click).floor() * click),
+    step: limits.step.map(step => (step / click).floor() * click),
+  }
+}
+
 // This goes by floats, and allows them to be over a limit by `slack`.
 pub fn are_within(limits: Limits, openings: [F64], slack: F64 = 0.0) -> Bool {
   (most, step) = (limits.max else F64.infinity(), limits.step else F64.infinity())

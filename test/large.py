@@ -91,24 +91,19 @@ def check_with_limits(spread, coverage, limits):
 
 
 def check_with_click(spread, coverage, limits, click):
-    """Checks that the limits hold exactly, and that the clicks are the nearest if those meet them.
-    Returns whether they do."""
+    """Checks that the limits hold exactly, and that each key gets the click that's nearest to its
+    opening under the whole clicks in those limits."""
     options = [word for pair in limits.items() for word in pair]
-    unrounded, _, plain_ending = run(spread, coverage, options)
     _, _, openings, _, ending = check_errors(spread, coverage, [*options, "--click", click])
-    assert ending == plain_ending
-
     most, step = (Fraction(limits.get(name, 10**400)) for name in ("--max", "--step"))
+    assert all(0 <= opening <= most for opening in openings)
+    assert all(abs(a - b) <= step for a, b in zip(openings, openings[1:]))
+
     size = Fraction(click)
-
-    def are_within(settings):
-        return all(0 <= x <= most for x in settings) and all(abs(a - b) <= step for a, b in zip(settings, settings[1:]))
-
-    assert are_within(openings)
-    is_nearest_allowed = are_within([round(opening / size) * size for opening in unrounded])
-    if is_nearest_allowed:
-        assert all(2 * abs(a - b) <= size for a, b in zip(openings, unrounded))
-    return is_nearest_allowed
+    whole = {name: repr(float(Fraction(limit) // size * size)) for name, limit in limits.items()}
+    unrounded, _, plain_ending = run(spread, coverage, [word for pair in whole.items() for word in pair])
+    assert ending == plain_ending
+    assert all(2 * abs(a - b) <= size for a, b in zip(openings, unrounded))
 
 
 def main():
@@ -135,13 +130,13 @@ def main():
         check_with_limits(bell_press(64, 64, 1.0), job(64), limits)
         check_with_limits(bell_press(20, 80, 3.0), job(20), limits)
 
-    assert check_with_click(measured, job(300), {}, "0.001")
-    assert check_with_click(measured, job(300), {"--max": "40", "--step": "7.3"}, "0.1")
-    assert not check_with_click(measured, job(300), {"--max": "40", "--step": "7.3"}, "1.5")
+    check_with_click(measured, job(300), {}, "0.001")
+    check_with_click(measured, job(300), {"--max": "40", "--step": "7.3"}, "0.1")
+    check_with_click(measured, job(300), {"--max": "40", "--step": "7.3"}, "1.5")
 
     # Most multiples of this have more digits than a float holds.
     third = "0.3333333333333333"
-    assert check_with_click(bell_press(64, 64, 1.0), job(64), {"--step": third}, third)
+    check_with_click(bell_press(64, 64, 1.0), job(64), {"--step": third}, third)
 
 
 if __name__ == "__main__":
