@@ -275,3 +275,18 @@ test "at any tolerance that's accepted, a key is flagged or has the opening that
     expect groups.any(group => group.has(key)) or (opening - wanted[key]).abs() <= 1e-4
   }
 }
+
+// How much of the limits in README.md a blend takes up, where 1 is all of them. The moves are of
+// the other keys' patterns, to imitate all of this key's.
+fn share_of_limits(patterns: [List<Amount>], key: Size, moves: [F64], percent: Percent) -> F64 {
+  miss = squared_error(Job { coverage: patterns[key], effects: patterns }, moves).sqrt()
+  part = 1.0 / (1.0 + moves.sum(move => move * move)).sqrt()
+  max(miss / (percent / 100.0), 0.001 / part)
+}
+
+test "a key with a part of 0.28% in a blend is flagged just if it's within the stated limits" {
+  effects: List<List<Amount>> = [[1.0, 0.0, 0.0], [1.0, 0.004, 0.0], [0.0, 1.0, each(0.018, 0.019)]]
+  patterns = effects.map(effect => plain_groups.pattern_of(effect))
+  is_within = share_of_limits(patterns, 2, [-250.0, 250.002, 0.0], 2.0) <= 1.0
+  expect groups_of(effects)[0].has(2) == is_within
+}

@@ -668,3 +668,24 @@ test "three clicks of 0.1 fit in a limit of 0.3, and in nothing less" with scena
     expect run_command("{option} {limit} --click 0.1 --full press job").stdout.contains(row)
   })
 }
+
+test "a key that a blend hardly moves, and only just imitates, isn't flagged" with scenarios {
+  expected = """
+    Key  Opening
+      1  50.0000  alike group 1
+      2        0  shut, alike group 1
+      3  50.0009
+
+    Strip   Needed  Delivered    Error
+        1  50.0000    50.0000   0.0000
+        2  50.0000    50.0009  +0.0009
+        3   1.0000     0.9500  -0.0500
+
+    Optimal: opening a shut key, or nudging an open one either way, can't reduce the error.
+    Alike group 1: the data can't tell keys 1 and 2 apart. Don't trust the split between them.
+
+    """
+  with_files("1 1 0\n0 0.004 1\n0 0 0.019\n", "50 50 1\n", () => {
+    expect run_command("press job") == CommandResult { stdout: expected }
+  })
+}

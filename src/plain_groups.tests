@@ -25,7 +25,7 @@ pub fn expected_groups(job: Job, tolerance: F64) -> List<List<Size>> {
   groups
 }
 
-fn pattern_of(effect: [Amount]) -> List<Amount> {
+pub fn pattern_of(effect: [Amount]) -> List<Amount> {
   length = effect.sum(x => x * x).sqrt()
   effect.map(x => if length == 0.0 { 0.0 } else { x / length })
 }
