@@ -290,3 +290,63 @@ test "a key with a part of 0.28% in a blend is flagged just if it's within the s
   is_within = share_of_limits(patterns, 2, [-250.0, 250.002, 0.0], 2.0) <= 1.0
   expect groups_of(effects)[0].has(2) == is_within
 }
+
+// Returns the least share that any of several blends takes up, from the closest imitation to ones
+// that give up some closeness for smaller moves.
+fn least_share_of_limits(effects: [List<Amount>], key: Size, percent: Percent) -> F64 {
+  patterns = effects.map(effect => plain_groups.pattern_of(effect))
+  keys: List<Size> = List.filled_by(effects.size, each => each)
+  others = keys.filter(other => other != key)
+  var least = F64.infinity()
+  for damping in [0.0, 0.0003, 0.001, 0.003, 0.1] {
+    trade = plain_groups.cheapest_trade(patterns, key, others, damping * percent / 100.0)
+    least = min(least, share_of_limits(patterns, key, trade.moves, percent))
+  }
+
+  least
+}
+
+// Rounding could put a blend that's this near to the limits on either side of them.
+const edge_width = 1e-5
+
+// Key 6 is all but a twin of `main`, and their difference imitates `lesser`. That's the only reason
+// to flag it, so this also shows that no wider limits would hold.
+test "a key with a small part in a near blend is flagged just if it's within the stated limits" (
+  seed: u32,
+  main: RowKey,
+  lesser: RowKey,
+) {
+  if main == lesser { return }
+
+  var rng = random.new(~seed)
+  percent = each(0.5, 2.0, 20.0)
+  for _ in 0..10 {
+    weight = 0.001 + 0.003 * rng.float()
+    miss = 1.3 * rng.float() * weight * percent / 100.0
+    effects = effects_with_blend(seed, main, lesser, weight, miss)
+    share = least_share_of_limits(effects, lesser, percent)
+    if (share - 1.0).abs() > edge_width {
+      expect groups_of(effects, percent).any(group => group.has(lesser)) == (share <= 1.0)
+    }
+  }
+}
+
+test "on a smeared press, each key within the stated limits is flagged, and each group has one" (
+  seed: u32,
+) {
+  var rng = random.new(seed)
+  press = press_job(seed, 10, 3 + rng.below(6), 0.5 + 2.5 * rng.float())
+  effects: List<List<Amount>> = press.effects.map(effect => {
+    strength = 10.0.pow(-3.0 * rng.float())
+    effect.map(amount => strength * (amount + 0.002 * rng.float()))
+  })
+
+  percent = each(0.01, 0.1, 0.5, 2.0, 20.0, 100.0)
+  groups = groups_of(effects, percent)
+  shares = List.filled_by(effects.size, key => least_share_of_limits(effects, key, percent))
+  for key, share in shares {
+    if share <= 1.0 - edge_width { expect groups.any(group => group.has(key)) }
+  }
+
+  for group in groups { expect group.any(key => shares[key] <= 1.0 + edge_width) }
+}

@@ -75,10 +75,10 @@ fn keys_needed(
   panic("the whole trade is close enough")
 }
 
-data Trade { moves: List<F64>, cost: F64 }
+pub data Trade { moves: List<F64>, cost: F64 }
 
 // Fits the others to a key's pattern. Each key gets an extra strip, which charges for its move.
-fn cheapest_trade(patterns: [List<Amount>], key: Size, others: [Size], damping: F64) -> Trade {
+pub fn cheapest_trade(patterns: [List<Amount>], key: Size, others: [Size], damping: F64) -> Trade {
   var effects = copy patterns
   for own, edit effect in effects {
     for extra in 0..patterns.size {
