@@ -6,7 +6,7 @@ None.
 ## Rules that must always hold
 1. No opening is ever negative or above `--max`, and no two neighbors differ by more than `--step`. This is exact for the openings that `--full` prints, with `--click` too.
 2. An answer is called optimal only if a separate check finds that opening a shut key, or nudging an open one either way, can't reduce the error. With `--max` or `--step`, it has to find that no run of neighbors can move, within the limits, to reduce the error.
-3. Keys that the data can't tell apart are flagged together, so I never trust an arbitrary split.
+3. Keys that the data can't tell apart are flagged together, so I never trust an arbitrary split. For a key that a blend imitates, that's whenever (miss / `--alike`)² + (0.1% / part)² ≤ 1, with the miss and the part as README.md defines them.
 4. The error shown for a strip is what the openings really leave there. With `--click`, those are the rounded openings.
 5. A mistake in a file is refused with its place, and never turned into an answer. Neither a blank cell nor a spreadsheet's error cell ever moves a number to another key. README.md names the mistakes that can't be seen.
 6. With `--click`, every opening is its number of clicks times the size, to 15 digits, and that's the click nearest to its checked opening.
@@ -19,8 +19,7 @@ None.
 - Flags depend on the spreading matrix alone, so a group is flagged even if this job leaves some or all of its keys shut, or the limits settle its split.
 - Flags reach beyond neighboring pairs, to keys that are far apart and to a key that acts like a blend of several.
 - Groups that share a key are merged, so the two ends of a long group needn't be like each other.
-- A blend doesn't flag a key whose own part in it is under 0.1% of the ink that's moved, taken as the root of the sum of the moves' squares.
-- A key that a blend imitates is grouped with enough of the blend's keys to cancel its ink, the larger parts first. What they leave is within the `--alike` share of the ink that's moved, or 0.1% if that's more. So about that little can still move between two groups, or to a key that isn't flagged.
+- A key that a blend imitates, within the limits in rule 3, is grouped with enough of the blend's keys to cancel its ink, the larger parts first. What they leave is within the `--alike` share of the ink that's moved, or 0.1% if that's more. So about that little can still move between two groups, or to a key that isn't flagged.
 - A key that delivers no ink is marked so, and is in no group. It gets the least opening that `--step` allows, given the keys that do deliver, and is shut without `--step`.
 - A key whose ink would be under 10⁻¹² of the job's gets that least opening too. But a feeble key that only a limit holds back stays at that limit.
 - Limits that the answer without them already meets change no opening.

@@ -104,7 +104,18 @@ The exit code is 0 for an optimal answer, with or without flags, 1 for one that 
 
 **Optimal within the limits** means that no run of one or more neighboring keys, moved up or down by one amount that the limits allow, saves more than 10⁻¹² of that error. The tolerance is looser because the error still slopes at a limit, so an opening's last digit counts for more.
 
-**Alike** keys are those whose patterns across the strips, leaving strength aside, differ by 2% or less. A key that a blend of others can imitate that closely is flagged too, with the keys that the blend needs (NOTES.md has the limits). Set `--alike` to how precisely the matrix was measured, from 0.01 to 100.
+**Alike** keys are those whose patterns across the strips, leaving strength aside, differ by 2% or less. Set `--alike` to how precisely the matrix was measured, from 0.01 to 100.
+
+**A blend** of other keys, some opened and some closed, can imitate a key. That key is flagged too, with the keys that the blend needs, whenever some blend has
+
+    (miss / alike)² + (0.1% / part)² ≤ 1
+
+- The *miss* is the ink by which the blend differs from the key, as a share of the key's ink, and *alike* is `--alike`.
+- The key's *part* is its ink as a share of all the ink that's moved, by it and by the blend's keys. Ink is totaled as the root of a sum of squares, over the strips and over the keys.
+- So at 2%, a key whose part is 1% is flagged for a miss of up to 1.98%. With a part of 0.28% that's 1.86%, and with 0.11% it's 0.83%. A part under 0.1% is never enough.
+- A key with no such blend is only flagged if it's like another key, or another key's blend needs it.
+- A feeble key in a blend can go unflagged though its opening is arbitrary, since its part goes by ink and not by opening.
+- Raising `--alike` can drop a key that a blend no longer needs.
 
 ## What's proved, and what's tested
 Proved:
@@ -131,6 +142,7 @@ Only tested:
 - The solver, against trying every choice of open keys, on jobs made from known openings, and on nearly singular and very large presses. The check passes almost any split between two nearly equal keys, so it's only tested that keys which aren't flagged get the right one.
 - The solver for limits, against trying every way that the keys can meet them, and with keys of very different strengths. That a key with no ink gets the least opening is only tested too.
 - Working out a key's pattern, measuring how alike two are, and which keys the search for blends links. The groups are compared with a plain version of the rules, a blend that's planted among other keys has to be found exactly, and any key on which two equally good answers disagree has to be flagged.
+- The limits for a blend, on drawn presses. Keys within them have to be flagged, and a key that's planted outside them mustn't be.
 - The thresholds for flags, for a shut key, for `at max` and for `at step limit`, each from just above and just below.
 - That limits which hold the same whole clicks give the same report.
 - Reading the options and the files, and handing the exit code to the system. That includes refusing a click that's larger than a limit, and blank cells and error cells, which are tried anywhere in drawn spreadsheets.

@@ -281,7 +281,7 @@ test "at any tolerance that's accepted, a key is flagged or has the opening that
 fn share_of_limits(patterns: [List<Amount>], key: Size, moves: [F64], percent: Percent) -> F64 {
   miss = squared_error(Job { coverage: patterns[key], effects: patterns }, moves).sqrt()
   part = 1.0 / (1.0 + moves.sum(move => move * move)).sqrt()
-  max(miss / (percent / 100.0), 0.001 / part)
+  (miss / (percent / 100.0)).powi(2) + (0.001 / part).powi(2)
 }
 
 test "a key with a part of 0.28% in a blend is flagged just if it's within the stated limits" {
@@ -349,4 +349,15 @@ test "on a smeared press, each key within the stated limits is flagged, and each
   }
 
   for group in groups { expect group.any(key => shares[key] <= 1.0 + edge_width) }
+}
+
+test "a feeble key in a blend can go unflagged" {
+  // Key 2 is exactly keys 0 and 1, at the same opening.
+  expect groups_of([[1.0, 0.0], [0.0, 0.0005], [1.0, 0.0005]]) == [[0, 2]]
+}
+
+test "a wider tolerance can drop a key that a blend no longer needs" {
+  effects: List<List<Amount>> = [[0.6, 0.36, 0.08], [0.36, 0.6, 0.36], [0.35, 0.6, 0.38]]
+  expect groups_of(effects, 2.0) == [[0, 1, 2]]
+  expect groups_of(effects, 5.0) == [[1, 2]]
 }
