@@ -72,12 +72,6 @@ pub proof fn rounding_keeps_whole_limits(sheet: Sheet, click: Int, clicks: [Int]
   }
 
   if not (has_whole_limits(sheet, click) and is_within_limits(sheet)) { return }
-  if sheet.max is some(most) {
-    prove every key in 0..clicks.size { clicks[key] * click <= most.value() } by {
-      prove is_key_within_limits(sheet, key)
-      whole_clicks_fit(clicks[key], 0, click, most.value())
-    }
-  }
 
   if sheet.step is some(step) {
     prove every key in 1..clicks.size {
@@ -85,7 +79,6 @@ pub proof fn rounding_keeps_whole_limits(sheet: Sheet, click: Int, clicks: [Int]
     } by {
       prove is_key_within_limits(sheet, key)
       whole_clicks_fit(clicks[key], clicks[key - 1], click, step.value())
-      whole_clicks_fit(clicks[key - 1], clicks[key], click, step.value())
     }
   }
 }
