@@ -8,7 +8,7 @@ None.
 2. An answer is called optimal only if a separate check finds that opening a shut key, or nudging an open one either way, can't reduce the error. With `--max` or `--step`, it has to find that no run of neighbors can move, within the limits, to reduce the error.
 3. Keys that the data can't tell apart are flagged together, so I never trust an arbitrary split. For a key that a blend imitates, that's whenever (miss / `--alike`)² + (0.1% / part)² ≤ 1, with the miss and the part as README.md defines them.
 4. The error shown for a strip is what the openings really leave there. With `--click`, those are the rounded openings.
-5. A mistake in a file is refused with its place, and never turned into an answer. Neither a blank cell nor a spreadsheet's error cell ever moves a number to another key. README.md names the mistakes that can't be seen.
+5. A mistake in a file is refused with its place, and never turned into an answer. Neither a blank cell nor a spreadsheet's error cell ever moves a number to another key. Some mistakes can't be seen, as README.md says.
 6. With `--click`, every opening is its number of clicks times the size, to 15 digits, and that's the click nearest to its checked opening.
 7. With `--click`, limits that hold the same whole clicks give the same report.
 

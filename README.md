@@ -124,7 +124,7 @@ Proved:
 - With limits, the check passes just when no run of neighbors has a move, within the limits, that saves more than the tolerance. Otherwise it names a run that has one.
 - If the check passes, the verdict begins with "Optimal", or with `--click` "Rounded", and the exit code is 0. If not, they're "NOT OPTIMAL" and 1.
 - The strips that are out of reach are exactly those that need more than they'd get with every key at the maximum.
-- With `--click`, every key gets the click that's nearest to its checked opening, and the clicks times the size meet both limits, as they were given, exactly.
+- With `--click`, every key gets the click that's nearest to its checked opening, and the clicks times the size meet both limits, as they were given, exactly. That rests on the openings being within the limits' whole clicks before they're rounded, which is checked on every run.
 - A job isn't refused for too many clicks unless an opening is above 1,000,000 of them.
 - The answer has every strip, in order, with what it needs. Its ink and its error are exactly what the openings leave, rounded once to a float. With `--click`, those are the rounded openings.
 - Two keys are in one group if their patterns measure as alike, or if the search for blends links them. Keys are only grouped by a chain of such pairs.
