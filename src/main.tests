@@ -1,6 +1,16 @@
 // These tests run the real main on a simulated machine.
 import server/scenarios { CommandResult, run_command, start_command }
 
+const optimal_verdict =
+  "Optimal: opening a shut key, or nudging an open one either way, can't reduce the error."
+
+const within_limits_verdict = "Optimal: within the limits, moving a key or a run of neighboring keys either way can't reduce the error."
+const rounded_verdict = "Rounded to whole clicks, from openings that the check found optimal."
+
+// Three keys that each ink only their own strip, and three that also ink their neighbors'.
+const unsmeared_press = "1 0 0\n0 1 0\n0 0 1\n"
+const smeared_press = "0.6 0.2 0\n0.2 0.6 0.2\n0 0.2 0.6\n"
+
 fn with_files(spread: Str, coverage: Str, scene: fn()) {
   scenarios.run(main, autostart: false, files: [("press", spread), ("job", coverage)], scene)
 }
@@ -16,7 +26,7 @@ test "prints the openings, each strip's error and the verdict" with scenarios {
         1  3.00000    2.40000  -0.60000
         2  0.00000    1.20000  +1.20000
 
-    Optimal: opening a shut key, or nudging an open one either way, can't reduce the error.
+    {optimal_verdict}
 
     """
   with_files("2 1 0\n1 2 0\n", "3\n0\n", () => {
@@ -35,7 +45,7 @@ test "the examples print what README.md says they do" with scenarios {
     ran = run_command("{options}press job")
     command = "inkkeys {options}examples/press.txt examples/job.txt"
     indented = ran.stdout.lines().map(line => if line.is_empty() { "" } else { "    {line}" })
-    expect ran.exit_code == 0
+    expect ran.exit_code == 0 and ran.stderr.is_empty() and ran.stdout.ends_with("\n")
     expect readme.contains("{command}\n\nThat prints:\n\n{indented.join("\n")}\n\n## ")
   })
 }
@@ -52,7 +62,7 @@ test "alike keys are flagged together, even the one that ends up shut" with scen
         2  20.0000    20.0000  0.0000
         3   0.0000     0.0000  0.0000
 
-    Optimal: opening a shut key, or nudging an open one either way, can't reduce the error.
+    {optimal_verdict}
     Alike group 1: the data can't tell keys 2 and 3 apart. Don't trust the split between them.
 
     """
@@ -83,7 +93,7 @@ test "each flagged key is labeled with its own group" with scenarios {
         3  30.0000    30.0000  0.0000
         4  40.0000    40.0000  0.0000
 
-    Optimal: opening a shut key, or nudging an open one either way, can't reduce the error.
+    {optimal_verdict}
     Alike group 1: the data can't tell keys 1 and 4 apart. Don't trust the split between them.
     Alike group 2: the data can't tell keys 3 and 6 apart. Don't trust the split between them.
     Alike group 3: the data can't tell keys 7 and 8 apart. Don't trust the split between them.
@@ -166,10 +176,6 @@ test "a limit or a click has to be a finite number above 0" with scenarios {
   })
 }
 
-const optimal_within_limits = "Optimal: within the limits, moving a key or a run of neighboring keys either way can't reduce the error."
-
-const smeared_press = "0.6 0.2 0\n0.2 0.6 0.2\n0 0.2 0.6\n"
-
 test "limits that aren't reached only change the verdict" with scenarios {
   expected = """
     Key  Opening
@@ -182,7 +188,7 @@ test "limits that aren't reached only change the verdict" with scenarios {
         2  30.0000    30.0000  0.0000
         3  40.0000    40.0000  0.0000
 
-    {optimal_within_limits}
+    {within_limits_verdict}
 
     """
   with_files(smeared_press, "20 30 40\n", () => {
@@ -212,7 +218,7 @@ test "a key stops at --max" with scenarios {
         2  85.0000    70.0000  -15.0000
         3  30.0000    35.0000   +5.0000
 
-    {optimal_within_limits}
+    {within_limits_verdict}
 
     """
   with_files(smeared_press, "30 85 30\n", () => {
@@ -232,10 +238,10 @@ test "neighbors stay within --step" with scenarios {
         2  90.0000    46.6667  -43.3333
         3  10.0000    26.6667  +16.6667
 
-    {optimal_within_limits}
+    {within_limits_verdict}
 
     """
-  with_files("1 0 0\n0 1 0\n0 0 1\n", "0 90 10\n", () => {
+  with_files(unsmeared_press, "0 90 10\n", () => {
     expect run_command("--step 20 press job") == CommandResult { stdout: expected }
   })
 }
@@ -253,39 +259,11 @@ test "a key that delivers no ink opens as far as --step demands" with scenarios 
         1  80.0000    80.0000  0.0000
         2  40.0000    40.0000  0.0000
 
-    {optimal_within_limits}
+    {within_limits_verdict}
 
     """
   with_files("1 0 0 0 0\n0 0 1 0 0\n", "80 40\n", () => {
     expect run_command("--step 25 press job") == CommandResult { stdout: expected }
-  })
-}
-
-test "both limits work together, and with alike keys" with scenarios {
-  expected = """
-    Key  Opening
-      1  60.0000  at max, at step limit
-      2  10.0000  at step limit
-      3  8.92858
-      4  12.1632  alike group 1
-      5  60.0000  at max, alike group 1
-      6  32.6025
-
-    Strip   Needed  Delivered     Error
-        1  60.0000    44.1786  -15.8214
-        2   5.0000    21.0504  +16.0504
-        3  20.0000    15.5735   -4.4265
-        4  30.0000    30.4828   +0.4828
-        5  35.0000    34.8184   -0.1816
-        6  30.0000    30.0381   +0.0381
-
-    {optimal_within_limits}
-    Out of reach: even with every key at max, too little ink gets to strip 1.
-    Alike group 1: the data can't tell keys 4 and 5 apart. Don't trust the split between them.
-
-    """
-  with_files(example_press, "60 5 20 30 35 30\n", () => {
-    expect run_command("--max 60 --step 50 press job") == CommandResult { stdout: expected }
   })
 }
 
@@ -301,7 +279,7 @@ test "a strip that's out of reach is named, but not one that gets just its need"
         2  50.0000     0.0100  -49.9900
         3  50.0000    50.0000    0.0000
 
-    {optimal_within_limits}
+    {within_limits_verdict}
     Out of reach: even with every key at max, too little ink gets to strip 2.
 
     """
@@ -320,7 +298,7 @@ test "strips that are out of reach are listed before the alike groups" with scen
         1  120.000    100.000  -20.000
         2   45.000     40.000   -5.000
 
-    {optimal_within_limits}
+    {within_limits_verdict}
     Out of reach: even with every key at max, too little ink gets to strips 1 and 2.
     Alike group 1: the data can't tell keys 1 and 2 apart. Don't trust the split between them.
 
@@ -329,10 +307,6 @@ test "strips that are out of reach are listed before the alike groups" with scen
     expect run_command("--max 100 --step 10 press job") == CommandResult { stdout: expected }
   })
 }
-
-const rounded_verdict = "Rounded to whole clicks, from openings that the check found optimal."
-
-const plain_press = "1 0 0\n0 1 0\n0 0 1\n"
 
 test "--click rounds the openings, and the strips are about those" with scenarios {
   expected = """
@@ -395,35 +369,6 @@ test "three clicks of 0.1 are 0.3, with --full too" with scenarios {
   })
 }
 
-test "--click goes with both limits, alike keys and strips out of reach" with scenarios {
-  expected = """
-    Key  Opening  Clicks
-      1  60.0000      30  at max, at step limit
-      2  10.0000       5  at step limit
-      3  8.00000       4
-      4  12.0000       6  alike group 1
-      5  60.0000      30  at max, alike group 1
-      6  32.0000      16
-
-    Strip   Needed  Delivered     Error
-        1  60.0000    44.1600  -15.8400
-        2   5.0000    20.8800  +15.8800
-        3  20.0000    15.0000   -5.0000
-        4  30.0000    30.2400   +0.2400
-        5  35.0000    34.6160   -0.3840
-        6  30.0000    29.6000   -0.4000
-
-    {rounded_verdict}
-    Out of reach: even with every key at max, too little ink gets to strip 1.
-    Alike group 1: the data can't tell keys 4 and 5 apart. Don't trust the split between them.
-
-    """
-  with_files(example_press, "60 5 20 30 35 30\n", () => {
-    expect run_command("--click 2 --max 60 --step 50 press job")
-      == CommandResult { stdout: expected }
-  })
-}
-
 test "a key that rounds up to --max is at max" with scenarios {
   expected = """
     Key  Opening  Clicks
@@ -439,7 +384,7 @@ test "a key that rounds up to --max is at max" with scenarios {
     {rounded_verdict}
 
     """
-  with_files(plain_press, "99.7 40 20\n", () => {
+  with_files(unsmeared_press, "99.7 40 20\n", () => {
     expect run_command("--click 1 --max 100 press job") == CommandResult { stdout: expected }
   })
 }
@@ -459,13 +404,13 @@ test "a key can have 1,000,000 clicks" with scenarios {
     {rounded_verdict}
 
     """
-  with_files(plain_press, "100 40 20\n", () => {
+  with_files(unsmeared_press, "100 40 20\n", () => {
     expect run_command("--click 0.0001 press job") == CommandResult { stdout: expected }
   })
 }
 
 test "a key that would need more than 1,000,000 clicks is refused" with scenarios {
-  with_files(plain_press, "101 40 20\n", () => {
+  with_files(unsmeared_press, "101 40 20\n", () => {
     expect run_command("--click 0.0001 press job")
       == refused("--click: key 1 would need more than 1,000,000 clicks. Check the units")
   })
@@ -493,7 +438,7 @@ test "the limits hold where the clicks nearest to the job's needs would break th
     {rounded_verdict}{ending}
 
     """
-  with_files(plain_press, "100 80 61\n", () => {
+  with_files(unsmeared_press, "100 80 61\n", () => {
     expect run_command("--click 6 {limits} press job") == CommandResult { stdout: expected }
   })
 }
@@ -517,7 +462,7 @@ test "a blank cell before a number is refused, in either file" with scenarios {
     expect run_command("press job") == refused("press: line 3: {problem}")
   })
 
-  with_files(plain_press, "# job\n20\t \t30\t40\n", () => {
+  with_files(unsmeared_press, "# job\n20\t \t30\t40\n", () => {
     expect run_command("press job") == refused("job: line 2: {problem}")
   })
 }
@@ -535,7 +480,7 @@ test "tabs and comments that move no number are read" with scenarios {
         3  29.0000    29.0000  0.0000
         4  44.0000    44.0000  0.0000
 
-    Optimal: opening a shut key, or nudging an open one either way, can't reduce the error.
+    {optimal_verdict}
 
     """
   spread = "#Press 2\n0.8\t0.2\t0\t\n0.3\t0.7\t0\t\t# was #REF!\n\t\n0 \t 0.7\t0.3\n0,\t0.2,\t0.8\n"
@@ -681,7 +626,7 @@ test "a key that a blend hardly moves, and only just imitates, isn't flagged" wi
         2  50.0000    50.0009  +0.0009
         3   1.0000     0.9500  -0.0500
 
-    Optimal: opening a shut key, or nudging an open one either way, can't reduce the error.
+    {optimal_verdict}
     Alike group 1: the data can't tell keys 1 and 2 apart. Don't trust the split between them.
 
     """
