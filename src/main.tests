@@ -1,17 +1,17 @@
 // These tests run the real main on a simulated machine.
 import server/scenarios { CommandResult, run_command, start_command }
 
-const optimal_verdict =
+pub const optimal_verdict =
   "Optimal: opening a shut key, or nudging an open one either way, can't reduce the error."
 
 const within_limits_verdict = "Optimal: within the limits, moving a key or a run of neighboring keys either way can't reduce the error."
 const rounded_verdict = "Rounded to whole clicks, from openings that the check found optimal."
 
 // Three keys that each ink only their own strip, and three that also ink their neighbors'.
-const unsmeared_press = "1 0 0\n0 1 0\n0 0 1\n"
+pub const unsmeared_press = "1 0 0\n0 1 0\n0 0 1\n"
 const smeared_press = "0.6 0.2 0\n0.2 0.6 0.2\n0 0.2 0.6\n"
 
-fn with_files(spread: Str, coverage: Str, scene: fn()) {
+pub fn with_files(spread: Str, coverage: Str, scene: fn()) {
   scenarios.run(main, autostart: false, files: [("press", spread), ("job", coverage)], scene)
 }
 
@@ -50,66 +50,6 @@ test "the examples print what README.md says they do" with scenarios {
   })
 }
 
-test "alike keys are flagged together, even the one that ends up shut" with scenarios {
-  expected = """
-    Key  Opening
-      1  10.0000
-      2  20.0000  alike group 1
-      3        0  shut, alike group 1
-
-    Strip   Needed  Delivered   Error
-        1  10.0000    10.0000  0.0000
-        2  20.0000    20.0000  0.0000
-        3   0.0000     0.0000  0.0000
-
-    {optimal_verdict}
-    Alike group 1: the data can't tell keys 2 and 3 apart. Don't trust the split between them.
-
-    """
-  with_files("1 0 0\n0 1 1\n0 0 0.01\n", "10 20 0", () => {
-    expect run_command("press job") == CommandResult { stdout: expected }
-    expect not run_command("press job --alike 0.5").stdout.contains("group")
-    for percent in ["0", "-1", "101", "nan"] {
-      expect run_command("press job --alike {percent}").exit_code == 2
-    }
-  })
-}
-
-test "each flagged key is labeled with its own group" with scenarios {
-  expected = """
-    Key  Opening
-      1  15.0000  alike group 1
-      2        0  shut, delivers no ink
-      3  20.0000  alike group 2
-      4        0  shut, alike group 1
-      5  30.0000
-      6        0  shut, alike group 2
-      7  40.0000  alike group 3
-      8        0  shut, alike group 3
-
-    Strip   Needed  Delivered   Error
-        1  15.0000    15.0000  0.0000
-        2  20.0000    20.0000  0.0000
-        3  30.0000    30.0000  0.0000
-        4  40.0000    40.0000  0.0000
-
-    {optimal_verdict}
-    Alike group 1: the data can't tell keys 1 and 4 apart. Don't trust the split between them.
-    Alike group 2: the data can't tell keys 3 and 6 apart. Don't trust the split between them.
-    Alike group 3: the data can't tell keys 7 and 8 apart. Don't trust the split between them.
-
-    """
-  spread = """
-    1 0 0 1 0 0 0 0
-    0 0 1 0 0 1 0 0
-    0 0 0 0 1 0 0 0
-    0 0 0 0 0 0 1 1
-    """
-  with_files(spread, "15 20 30 40", () => {
-    expect run_command("press job") == CommandResult { stdout: expected }
-  })
-}
-
 test "--full prints the numbers that were checked" with scenarios {
   with_files("3", "1", () => {
     output = run_command("press job --full").stdout
@@ -129,50 +69,11 @@ test "an answer that fails the check is never called optimal" with scenarios {
   })
 }
 
-fn refused(message: Str) -> CommandResult {
-  CommandResult { exit_code: 2, stderr: "inkkeys: {message}\n" }
-}
-
-test "bad input gets a message and no answer" with scenarios {
-  with_files("1e-300", "-1", () => {
-    expect run_command("x job") == refused("\"x\": no such file or folder")
-    expect run_command("press x") == refused("\"x\": no such file or folder")
-    expect run_command("job press")
-      == refused("job: line 1: -1 is negative, and an amount of ink can't be")
-    expect run_command("press job")
-      == refused("job: line 1: -1 is negative, and an amount of ink can't be")
-    expect run_command("press -", input: "") == refused("standard input: has no numbers")
-    expect run_command("press -", input: "1e300")
-      == refused("the answer is too large to work out. Check the units")
-    expect run_command("press").exit_code == 2
-  })
-}
-
-test "--alike can't be finer than the solver can split keys" with scenarios {
-  // Only openings of 50 and 50 match this job, but the error is all but 0 for any other split too.
-  with_files("1 1\n0 1e-7\n", "100 5e-6", () => {
-    expect run_command("press job --alike {each("0.000001", "0.0099")}")
-      == refused("--alike: has to be from 0.01 to 100 (see --help)")
-    expect run_command("press job --alike 0.01").stdout.contains("can't tell keys 1 and 2 apart")
-  })
-}
-
 test "a reader that goes away ends the tool with 141" with scenarios {
   with_files("1", "1", () => {
     process = start_command("press job")
     process.close_output()
     expect process.wait_for_exit(1m) == 141
-  })
-}
-
-test "a limit or a click has to be a finite number above 0" with scenarios {
-  with_files("1", "1", () => {
-    for option in ["--max", "--step", "--click"] {
-      for value in ["0", "-0", "-5", "1e-999", "1e999", "inf", "nan", "wide", "0,5", ""] {
-        ran = run_command("press job {option} {value}")
-        expect ran.exit_code == 2 and ran.stdout.is_empty() and ran.stderr.contains(option)
-      }
-    }
   })
 }
 
@@ -409,13 +310,6 @@ test "a key can have 1,000,000 clicks" with scenarios {
   })
 }
 
-test "a key that would need more than 1,000,000 clicks is refused" with scenarios {
-  with_files(unsmeared_press, "101 40 20\n", () => {
-    expect run_command("--click 0.0001 press job")
-      == refused("--click: key 1 would need more than 1,000,000 clicks. Check the units")
-  })
-}
-
 test "the limits hold where the clicks nearest to the job's needs would break them" with scenarios {
   // Those are 17, 13 and 10, which give 102, 78 and 60.
   out_of_reach = "\nOut of reach: even with every key at max, too little ink gets to strip 1."
@@ -456,17 +350,6 @@ test "an answer that fails the check is rounded, and keeps its verdict and exit 
   })
 }
 
-test "a blank cell before a number is refused, in either file" with scenarios {
-  problem = "has a blank cell before a number. Fill it in, with 0 for no ink"
-  with_files("0.8\t0.2\t\n0.3\t0.7\t\n\t0.7\t0.3\n\t0.2\t0.8\n", "68 38 29 44\n", () => {
-    expect run_command("press job") == refused("press: line 3: {problem}")
-  })
-
-  with_files(unsmeared_press, "# job\n20\t \t30\t40\n", () => {
-    expect run_command("press job") == refused("job: line 2: {problem}")
-  })
-}
-
 test "tabs and comments that move no number are read" with scenarios {
   expected = """
     Key  Opening
@@ -486,40 +369,6 @@ test "tabs and comments that move no number are read" with scenarios {
   spread = "#Press 2\n0.8\t0.2\t0\t\n0.3\t0.7\t0\t\t# was #REF!\n\t\n0 \t 0.7\t0.3\n0,\t0.2,\t0.8\n"
   with_files(spread, "68\t38\t29\t44\n", () => {
     expect run_command("press job") == CommandResult { stdout: expected }
-  })
-}
-
-test "a spreadsheet's error cell is refused and quoted, in either file" with scenarios {
-  problem = "looks like a spreadsheet's error. If it's a comment, put a space after the #"
-  with_files("0.6\t#REF!\t0\n0.2\t#REF!\t0.2\n0\t#REF!\t0.6\n", "20 30 40\n", () => {
-    expect run_command("press job") == refused("press: line 1: \"#REF!\" {problem}")
-  })
-
-  with_files("1,0\n#N/A,#N/A\n0,1\n", "20\n#N/A\n40\n", () => {
-    expect run_command("press job") == refused("press: line 2: \"#N/A\" {problem}")
-  })
-
-  with_files("1,0\n0,1\n", "20\n#N/A\n40\n", () => {
-    expect run_command("press job") == refused("job: line 2: \"#N/A\" {problem}")
-  })
-}
-
-fn click_refused(limit: Str) -> CommandResult {
-  refused("--click is larger than {limit}. Check the units (see --help)")
-}
-
-test "a click that's larger than a limit is refused, but not one that's equal" with scenarios {
-  with_files("1 0\n0 1\n", "100 0\n", () => {
-    expect run_command("--step 5 --click 6 press job") == click_refused("--step")
-    expect run_command("--max 5 --click 6 press job") == click_refused("--max")
-    expect run_command("--max 9 --step 5 --click 6 press job") == click_refused("--step")
-    expect run_command("--max 5 --step 9 --click 6 press job") == click_refused("--max")
-    expect run_command("--max 5 --step 5 --click 6 press job") == click_refused("--max")
-    for limit in ["--max", "--step"] {
-      expect run_command("{limit} 0.3 --click 0.30000000000000004 press job")
-        == click_refused(limit)
-      expect run_command("{limit} 0.3 --click 0.3 press job").exit_code == 0
-    }
   })
 }
 
@@ -611,26 +460,5 @@ test "three clicks of 0.1 fit in a limit of 0.3, and in nothing less" with scena
     (limit, row) =
       each(("0.3", "1      0.3       3  at"), ("0.29999999999999993", "1      0.2       2  at"))
     expect run_command("{option} {limit} --click 0.1 --full press job").stdout.contains(row)
-  })
-}
-
-test "a key that a blend hardly moves, and only just imitates, isn't flagged" with scenarios {
-  expected = """
-    Key  Opening
-      1  50.0000  alike group 1
-      2        0  shut, alike group 1
-      3  50.0009
-
-    Strip   Needed  Delivered    Error
-        1  50.0000    50.0000   0.0000
-        2  50.0000    50.0009  +0.0009
-        3   1.0000     0.9500  -0.0500
-
-    {optimal_verdict}
-    Alike group 1: the data can't tell keys 1 and 2 apart. Don't trust the split between them.
-
-    """
-  with_files("1 1 0\n0 0.004 1\n0 0 0.019\n", "50 50 1\n", () => {
-    expect run_command("press job") == CommandResult { stdout: expected }
   })
 }
