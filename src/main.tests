@@ -51,6 +51,26 @@ test "the examples print what README.md says they do" with scenarios {
   })
 }
 
+test "commas and CR LF are read, from a file and from standard input" with scenarios {
+  expected = """
+    Key  Opening
+      1  88.6364
+      2        0  shut
+      3  38.6364
+
+    Strip   Needed  Delivered     Error
+        1  60.0000    53.1818   -6.8182
+        2   5.0000    25.4545  +20.4545
+        3  30.0000    23.1818   -6.8182
+
+    {optimal_verdict}
+
+    """
+  with_files("0.6,0.2,0\r\n0.2,0.6,0.2\r\n0,0.2,0.6\r\n", "", () => {
+    expect run_command("press -", input: "60\r\n5\r\n30\r\n") == CommandResult { stdout: expected }
+  })
+}
+
 test "tabs and comments that move no number are read" with scenarios {
   expected = """
     Key  Opening
@@ -82,13 +102,18 @@ test "--full prints the numbers that were checked" with scenarios {
 }
 
 test "an answer that fails the check is never called optimal" with scenarios {
-  with_files("1e300", "1e-300", () => {
-    ran = run_command("press job")
-    expect ran.exit_code == 1
-    expect not ran.stdout.contains("Optimal")
-    expect ran.stdout.ends_with(
-      "NOT OPTIMAL: the check found that moving key 1 would reduce the error.\n"
-    )
+  expected = """
+    Key  Opening
+      1        0  shut
+
+    Strip        Needed    Delivered          Error
+        1  1.00000e-300  0.00000e+00  -1.00000e-300
+
+    NOT OPTIMAL: the check found that moving key 1 would reduce the error.
+
+    """
+  with_files("1e300\n", "1e-300\n", () => {
+    expect run_command("press job") == CommandResult { exit_code: 1, stdout: expected }
   })
 }
 

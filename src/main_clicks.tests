@@ -22,6 +22,22 @@ test "--click rounds the openings, and the strips are about those" with scenario
   })
 }
 
+test "an opening that's just halfway goes up" with scenarios {
+  expected = """
+    Key  Opening  Clicks
+      1  15.0000       3
+
+    Strip   Needed  Delivered    Error
+        1  12.5000    15.0000  +2.5000
+
+    {rounded_verdict}
+
+    """
+  with_files("1\n", "12.5\n", () => {
+    expect run_command("--click 5 press job") == CommandResult { stdout: expected }
+  })
+}
+
 test "a key that rounds to 0 is shut" with scenarios {
   expected = """
     Key  Opening  Clicks
@@ -231,5 +247,26 @@ test "three clicks of 0.1 fit in a limit of 0.3, and in nothing less" with scena
     (limit, row) =
       each(("0.3", "1      0.3       3  at"), ("0.29999999999999993", "1      0.2       2  at"))
     expect run_command("{option} {limit} --click 0.1 --full press job").stdout.contains(row)
+  })
+}
+
+test "a key at --max has every digit of its clicks, even more than a float holds" with scenarios {
+  expected = """
+    Key             Opening  Clicks
+      1  2.3333333333333331       7  at max
+
+    Strip  Needed          Delivered                Error
+        1       3  2.333333333333333  -0.6666666666666669
+        2       4  2.333333333333333   -1.666666666666667
+        3       5  2.333333333333333   -2.666666666666667
+        4       6  2.333333333333333   -3.666666666666667
+
+    {rounded_verdict}
+    Out of reach: even with every key at max, too little ink gets to strips 1 to 4.
+
+    """
+  with_files("1\n1\n1\n1\n", "3 4 5 6\n", () => {
+    expect run_command("--max 2.4 --click 0.3333333333333333 --full press job")
+      == CommandResult { stdout: expected }
   })
 }

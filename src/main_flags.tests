@@ -62,6 +62,53 @@ test "each flagged key is labeled with its own group" with scenarios {
   })
 }
 
+test "a wider --alike flags pairs that aren't neighbors" with scenarios {
+  expected = """
+    Key  Opening
+      1  40.0000  alike group 1
+      2  30.0000  alike group 2
+      3  20.0000  alike group 1
+      4  60.0000  alike group 2
+
+    Strip   Needed  Delivered   Error
+        1  30.0000    30.0000  0.0000
+        2  45.0000    45.0000  0.0000
+        3   0.4000     0.4000  0.0000
+        4   0.9000     0.9000  0.0000
+
+    {optimal_verdict}
+    Alike group 1: the data can't tell keys 1 and 3 apart. Don't trust the split between them.
+    Alike group 2: the data can't tell keys 2 and 4 apart. Don't trust the split between them.
+
+    """
+  with_files("0.5 0 0.5 0\n0 0.5 0 0.5\n0 0 0.02 0\n0 0 0 0.015\n", "30 45 0.4 0.9\n", () => {
+    expect run_command("--alike 5 press job") == CommandResult { stdout: expected }
+  })
+}
+
+test "a key that a blend of its neighbors imitates is flagged with them" with scenarios {
+  expected = """
+    Key  Opening
+      1  20.0000  alike group 1
+      2  40.0000  alike group 1
+      3  40.0000  alike group 1
+      4  25.0000
+
+    Strip   Needed  Delivered   Error
+        1  32.0000    32.0000  0.0000
+        2  48.0000    48.0000  0.0000
+        3   0.2000     0.2000  0.0000
+        4  20.0000    20.0000  0.0000
+
+    {optimal_verdict}
+    Alike group 1: the data can't tell keys 1, 2 and 3 apart. Don't trust the split between them.
+
+    """
+  with_files("0.8 0.4 0 0\n0 0.4 0.8 0\n0 0.005 0 0\n0 0 0 0.8\n", "32 48 0.2 20\n", () => {
+    expect run_command("press job") == CommandResult { stdout: expected }
+  })
+}
+
 test "a key that a blend hardly moves, and only just imitates, isn't flagged" with scenarios {
   expected = """
     Key  Opening

@@ -21,6 +21,20 @@ test "bad input gets a message and no answer" with scenarios {
   })
 }
 
+test "a mistake's line is counted by lone CRs too" with scenarios {
+  with_files("# left to right\r0.8 0.2\r0.2 -0.8\r", "44 26\n", () => {
+    expect run_command("press job")
+      == refused("press: line 3: -0.8 is negative, and an amount of ink can't be")
+  })
+}
+
+test "a coverage with more strips than the matrix has is refused" with scenarios {
+  with_files("0.8 0.2\n0.2 0.8\n", "44 26 10\n", () => {
+    expect run_command("press job")
+      == refused("job: covers 3 strips, but the spreading matrix has 2 rows")
+  })
+}
+
 test "a blank cell before a number is refused, in either file" with scenarios {
   problem = "has a blank cell before a number. Fill it in, with 0 for no ink"
   with_files("0.8\t0.2\t\n0.3\t0.7\t\n\t0.7\t0.3\n\t0.2\t0.8\n", "68 38 29 44\n", () => {
