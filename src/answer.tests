@@ -2,7 +2,10 @@ import math
 import random
 import sim
 import ./job { Amount, Limit, Limits }
-import ./samples { Few, job_of, press_job, small_click, small_job, small_limits, squared_error }
+import ./samples {
+  Few, job_of, press_job, scaled, small_click, small_job, small_limits, squared_error,
+  with_strengths,
+}
 
 test "an answer has each strip's ink and error" {
   answer = fit(job_of([[1.0], [1.0], [1.0], [1.0], [0.0]], [4.0, 4.0, 4.0, 4.0, 0.5]))
@@ -58,8 +61,7 @@ test "one more key, however weak or strong, doesn't cost a job its answer if the
   keys: Few,
 ) {
   (ink, strength) = each((1e3, 1e-310), (1e300, 1e-100), (1e-300, 1e300), (1e-20, 1e300))
-  small = small_job(seed, strips, keys)
-  var job = Job { ..small, coverage: small.coverage.map(amount => amount * ink) }
+  var job = scaled(small_job(seed, strips, keys), coverage: ink)
 
   // The new key is a twin of one key, or a blend of two.
   (first, second) = (job.effects[Sim.below(keys)], job.effects[Sim.below(keys)])
@@ -69,18 +71,9 @@ test "one more key, however weak or strong, doesn't cost a job its answer if the
 }
 
 test "a small job with limits passes the check, in any units" (seed: u32, strips: Few, keys: Few) {
-  (small, limits) = (small_job(seed, strips, keys), small_limits(seed))
+  job = Job { ..small_job(seed, strips, keys), limits: small_limits(seed) }
   (ink, opening) = each((1.0, 1.0), (0.7, 0.1), (1e150, 1e-150), (1e-300, 1e-20), (1e10, 1e300))
-  job = Job {
-    coverage: small.coverage.map(amount => amount * ink),
-    effects: small.effects.map(effect => effect.map(amount => amount * ink / opening)),
-    limits: Limits {
-      max: limits.max.map(x => x * opening),
-      step: limits.step.map(x => x * opening),
-    },
-  }
-
-  expect fit(job).is_optimal()
+  expect fit(scaled(job, coverage: ink, effects: ink / opening, limits: opening)).is_optimal()
 }
 
 test "keys of very different strengths pass the check with limits" (
@@ -88,10 +81,11 @@ test "keys of very different strengths pass the check with limits" (
   strips: Few,
   keys: Few,
 ) {
-  var job = Job { ..small_job(seed, strips, keys), limits: small_limits(seed) }
-  for edit effect in job.effects {
-    strength = sim.one_of([1.0, 1.0, 1e-4, 1e-13, 1e-30, 1e-315, 1e8, 1e30])
-    effect = effect.map(amount => amount * strength)
+  strengths =
+    List.filled_by(keys, _ => sim.one_of([1.0, 1.0, 1e-4, 1e-13, 1e-30, 1e-315, 1e8, 1e30]))
+  job = Job {
+    ..with_strengths(small_job(seed, strips, keys), strengths),
+    limits: small_limits(seed),
   }
 
   // With no maximum, and only the feeblest keys to do the job, the answer really is too large.
@@ -112,12 +106,8 @@ test "a press passes the check, however wide its smear and however tight its lim
 
 // The solver went round in circles here, while it kept each opening as a single float.
 test "a key whose opening is far smaller than a step isn't lost beside its neighbors" {
-  var job = Job { ..small_job(982084518, 4, 6), limits: small_limits(982084518) }
-  for key, strength in [1e30, 1.0, 1e-30, 1e-4, 1e-315, 1e-315] {
-    job.effects[key] = job.effects[key].map(amount => amount * strength)
-  }
-
-  expect fit(job).is_optimal()
+  job = Job { ..small_job(982084518, 4, 6), limits: small_limits(982084518) }
+  expect fit(with_strengths(job, [1e30, 1.0, 1e-30, 1e-4, 1e-315, 1e-315])).is_optimal()
 }
 
 test "a key that's tied to far stronger keys on both sides can still come down" {
@@ -127,12 +117,8 @@ test "a key that's tied to far stronger keys on both sides can still come down" 
 }
 
 test "a key that's coming down stops at a far stronger key's tiny opening, and not at 0" {
-  var job = Job { ..small_job(4294967295, 5, 6), limits: Limits { step: 2.0 } }
-  for key, strength in [1.0, 1.0, 1e-4, 1e30, 1e-4, 1e30] {
-    job.effects[key] = job.effects[key].map(amount => amount * strength)
-  }
-
-  expect fit(job).is_optimal()
+  job = Job { ..small_job(4294967295, 5, 6), limits: Limits { step: 2.0 } }
+  expect fit(with_strengths(job, [1.0, 1.0, 1e-4, 1e30, 1e-4, 1e30])).is_optimal()
 }
 
 test "a click rounds the answer for the limits' whole clicks, and the strips are about that" (
@@ -181,8 +167,7 @@ test "a click with any digits passes the check, at any number of clicks in a lim
     step: click * each(3.0, 1.0 + 4.0 * rng.float(), 1e100),
   }
 
-  job = Job { ..small, coverage: small.coverage.map(amount => amount * unit), limits, click }
-  expect fit(job).is_optimal()
+  expect fit(Job { ..scaled(small, coverage: unit), limits, click }).is_optimal()
 }
 
 test "a strip is out of reach by every digit of the whole clicks, even more than a float holds" {

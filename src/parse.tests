@@ -6,6 +6,22 @@ fn refusal(spread: Str, coverage: Str) -> Text {
   "accepted"
 }
 
+// A job as a spreadsheet holds it, with a row of cells for each line of its two files.
+data Cells { spread: List<List<Text>>, coverage: List<List<Text>> }
+
+fn Cells.of(job: Job) -> Cells {
+  Cells {
+    spread: List.filled_by(job.coverage.size, strip => job.effects.map(each => "{each[strip]}")),
+    coverage: [job.coverage.map(needed => "{needed}")],
+  }
+}
+
+fn Cells.put_coverage_in_a_column(edit self) { @coverage = @coverage[0].map(needed => [needed]) }
+
+fn exported(rows: [List<Text>], separator: Str, between_rows: Str = "\n") -> Text {
+  rows.map(row => row.join(separator)).join(between_rows)
+}
+
 test "rows are strips and columns are keys" {
   expect read_job("1 2 3\n4 5 6\n", each("7 8", "7\n8\n", "7,8"))
     == Job { coverage: [7.0, 8.0], effects: [[1.0, 4.0], [2.0, 5.0], [3.0, 6.0]] }
@@ -57,38 +73,24 @@ test "each mistake is named, with its place" {
 test "a job that's written out reads back" (seed: u32, strips: Few, keys: Few, has_commas: Bool) {
   job = small_job(seed, strips, keys)
   separator = if has_commas { "," } else { " " }
-  rows = List.filled_by(strips, strip => job.effects.map(each => "{each[strip]}").join(separator))
-  expect read_job(rows.join("\n"), job.coverage.map(needed => "{needed}").join("\n")) == job
+  var cells = Cells.of(job)
+  cells.put_coverage_in_a_column()
+  expect read_job(exported(cells.spread, separator), exported(cells.coverage, separator)) == job
 }
 
 test "a bad number anywhere is refused with its file and line" (seed: u32, strips: Few, keys: Few) {
-  job = small_job(seed, strips, keys)
-  var rows = List.filled_by(strips, strip => job.effects.map(each => "{each[strip]}"))
-  var needs = job.coverage.map(needed => "{needed}")
+  var cells = Cells.of(small_job(seed, strips, keys))
+  cells.put_coverage_in_a_column()
   (strip, key) = (Sim.below(strips), Sim.below(keys))
   (source, word) = (each(Source.all), each("-1", "1O"))
   match source {
-    :spread => rows[strip][key] = word
-    :coverage => needs[strip] = word
+    :spread => cells.spread[strip][key] = word
+    :coverage => cells.coverage[strip][0] = word
   }
 
-  spread = rows.map(row => row.join(" ")).join("\n# next strip\n")
-  message = refusal(spread, needs.join("\n\n"))
+  spread = exported(cells.spread, " ", between_rows: "\n# next strip\n")
+  message = refusal(spread, exported(cells.coverage, " ", between_rows: "\n\n"))
   expect message.starts_with("{source.name}: line {2 * strip + 1}: ") and message.contains(word)
-}
-
-// A job as a spreadsheet holds it, with a row of cells for each line of its two files.
-data Cells { spread: List<List<Text>>, coverage: List<List<Text>> }
-
-fn Cells.of(job: Job) -> Cells {
-  Cells {
-    spread: List.filled_by(job.coverage.size, strip => job.effects.map(each => "{each[strip]}")),
-    coverage: [job.coverage.map(needed => "{needed}")],
-  }
-}
-
-fn exported(rows: [List<Text>], separator: Str) -> Text {
-  rows.map(row => row.join(separator)).join("\n")
 }
 
 // Every row gets as many blanks, so that the file can't just be refused for its uneven rows.
@@ -130,7 +132,7 @@ test "an error cell anywhere is refused with its file and line, and quoted" (
   (source, separator) = (each(Source.all), each("\t", ",", " ", ", "))
   error = each("#REF!", "#N/A", "#DIV/0!", "#VALUE!", "#NAME?", "#NUM!", "#NULL!", "#NV")
   var cells = Cells.of(small_job(seed, strips, keys))
-  if each(true, false) { cells.coverage = cells.coverage[0].map(needed => [needed]) }
+  if each(true, false) { cells.put_coverage_in_a_column() }
 
   edit rows = if source is :spread { cells.spread } else { cells.coverage }
   (at, place) = (Sim.below(rows.size), Sim.below(rows[0].size))

@@ -2,7 +2,7 @@
 import sim
 import ./alike
 import ./answer { fit }
-import ./samples { Few, job_of, small_click, small_job, small_limits }
+import ./samples { Few, job_of, scaled, small_click, small_job, small_limits }
 
 // The words of each row of a table, without its heading.
 fn rows_of(report: Str, table_at: Size) -> List<List<Str>> {
@@ -13,9 +13,7 @@ fn number_in(word: Str) -> F64 { word.to_float() else panic("a cell holds a numb
 
 // These units reach each way of writing a number, for the openings and for the ink.
 fn in_each_unit(job: Job) -> Job {
-  (ink, strength) = (each(1e-30, 1e-5, 1.0, 1e5, 1e30), each(1.0, 1e-9))
-  effects: List<List<Amount>> = job.effects.map(effect => effect.map(amount => amount * strength))
-  Job { coverage: job.coverage.map(amount => amount * ink), effects }
+  scaled(job, coverage: each(1e-30, 1e-5, 1.0, 1e5, 1e30), effects: each(1.0, 1e-9))
 }
 
 // Whether the word is the number itself or, if it's rounded, right to six digits of `scale`.
@@ -85,12 +83,7 @@ test "the first and last keys aren't at the step limit of each other" {
 
 test "each key's notes say which limits it's at, in order" (seed: u32, strips: Few, keys: Few) {
   (small, whole, unit) = (small_job(seed, strips, keys), small_limits(seed), each(1.0, 0.1, 7e-30))
-  limits = Limits {
-    max: whole.max.map(most => most * unit),
-    step: whole.step.map(step => step * unit),
-  }
-
-  job = Job { ..small, coverage: small.coverage.map(amount => amount * unit), limits }
+  job = scaled(Job { ..small, limits: whole }, coverage: unit, limits: unit)
   (fitted, groups) = (fit(job), alike.find_groups(job, alike.default_percent))
   rows = rows_of(render(job, fitted, groups, :full), 0)
 

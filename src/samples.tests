@@ -29,6 +29,30 @@ pub fn small_click(limits: Limits) -> Limit {
   each(sizes.filter(size => has_room_for(limits.max, size) and has_room_for(limits.step, size)))
 }
 
+// Returns the job in other units, with its needs, its keys' effects and its limits each multiplied
+// by a factor.
+pub fn scaled(job: Job, coverage: F64 = 1.0, effects: F64 = 1.0, limits: F64 = 1.0) -> Job {
+  Job {
+    ..job,
+    coverage: times(job.coverage, coverage),
+    effects: job.effects.map(effect => times(effect, effects)),
+    limits: Limits {
+      max: job.limits.max.map(most => most * limits),
+      step: job.limits.step.map(step => step * limits),
+    },
+  }
+}
+
+// Returns the job with each key's effect multiplied by a factor of its own.
+pub fn with_strengths(take job: Job, strengths: [F64]) -> Job {
+  require strengths.size == job.effects.size
+
+  for key, strength in strengths { job.effects[key] = times(job.effects[key], strength) }
+  job
+}
+
+fn times(amounts: [Amount], factor: F64) -> List<Amount> { amounts.map(amount => amount * factor) }
+
 // The whole clicks that fit in each limit. Floats get this right for small limits and clicks.
 pub fn whole_limits(limits: Limits, click: Limit) -> Limits {
   Limits {
