@@ -1,6 +1,5 @@
 // The solver proposes the openings, and the check decides whether they're optimal.
 import big { Integer }
-import ./blade
 import ./check
 import ./dial
 import ./exact { Sheet }
@@ -11,6 +10,7 @@ import ./rounding
 import ./run_check
 import ./run_optimality
 import ./solver { Overflow }
+import ./solver_limits
 
 pub data Strip { needed: Amount, delivered: F64, error: F64 }
 
@@ -98,7 +98,7 @@ pub fn fit(job: Job) -> Answer {
       )
   }
 
-  limits = blade.in_whole_clicks(job.limits, job.click)
+  limits = solver_limits.of(job)
   openings = if limits.has_any() { limited.solve(Job { ..job, limits }) } else { solver.solve(job) }
   sheet = checked_sheet(job, openings)
   if not run_check.is_within_limits(sheet) { panic("the solver keeps within the limits") }

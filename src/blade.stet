@@ -2,32 +2,12 @@
 //
 // A float stands for the shortest decimal that prints it, so 0.4 and 0.3 are just 0.1 apart. The
 // check has its own arithmetic for this, and doesn't rely on what's here.
-import big { Integer }
+import ./big_decimal { BigDecimal }
 import ./job { Amount, Limit, Limits }
 
 // An idle key that the step would hold open by less than this share of a step is only open through
 // rounding. It's shut, and its neighbors come down to suit.
-const rounding_share = 1e-13
-
-// Returns the limits to fit the openings to. With a click, each is the whole clicks that fit in it.
-pub fn in_whole_clicks(limits: Limits, click: Limit?) -> Limits {
-  size = click else return limits
-  Limits {
-    max: limits.max.map(most => whole_part(most, size)),
-    step: limits.step.map(step => whole_part(step, size)),
-  }
-}
-
-// If the whole clicks come to more digits than a float holds, this is the float just below them.
-fn whole_part(limit: Limit, click: Limit) -> Limit {
-  (room, size) = (Exact.of(limit), Exact.of(click))
-  exponent = min(room.exponent, size.exponent)
-  count = room.digits_at(exponent).div_rem_floor(size.digits_at(exponent))
-    else panic("a click is above 0")
-  whole = Exact { ..size, digits: size.digits.mul(count.quotient) }
-  nearest = whole.to_float()
-  if whole.plus(-nearest).digits.sign() < 0 { nearest.nextafter(0.0) } else { nearest }
-}
+const least_idle_share = 1e-13
 
 pub fn allows(limits: Limits, openings: [Amount]) -> Bool {
   if limits.max is some(most) and openings.any(opening => opening > most) { return false }
@@ -49,7 +29,7 @@ pub fn set(proposed: [Amount?], limits: Limits) -> List<Amount> {
   is_idle = proposed.map(opening => opening is none)
   give_least(edit openings, is_idle, step)
   for key, edit opening in openings {
-    if is_idle[key] and opening < rounding_share * step { opening = 0.0 }
+    if is_idle[key] and opening < least_idle_share * step { opening = 0.0 }
   }
 
   for (key, beside) in neighbors(openings.size) {
@@ -85,40 +65,17 @@ fn neighbors(keys: Size) -> List<(Size, Size)> {
 
 // Returns the highest opening that's no more than a step above `low`.
 fn step_above(low: Amount, step: Limit) -> Amount {
-  nearest = Exact.of(low).plus(step).to_float()
+  nearest = BigDecimal.of(low).plus(step).to_float()
   if exceeds(nearest, low, step) { nearest.nextafter(0.0) } else { nearest }
 }
 
 // Returns the lowest opening that's no more than a step below `high`, which is above the step.
 fn step_below(high: Amount, step: Limit) -> Amount {
-  nearest = Exact.of(high).plus(-step).to_float()
+  nearest = BigDecimal.of(high).plus(-step).to_float()
   if exceeds(high, nearest, step) { nearest.nextafter(high) } else { nearest }
 }
 
 // Whether `high` is more than a step above `low`.
 fn exceeds(high: F64, low: F64, step: Limit) -> Bool {
-  Exact.of(high).plus(-low).plus(-step).digits.sign() > 0
-}
-
-// The number `digits * 10^exponent`.
-data Exact { digits: Integer, exponent: Int }
-
-fn Exact.of(number: F64) -> Exact {
-  (digits, exponent) = number.decimal_digits() else panic("openings and limits are finite")
-  Exact { digits: Integer.from_int(digits), exponent }
-}
-
-// Returns the digits that it has with an exponent that's no higher than its own.
-fn Exact.digits_at(self, exponent: Int) -> Integer {
-  Integer.from_int(10).pow(@exponent - exponent).mul(@digits)
-}
-
-fn Exact.plus(self, number: F64) -> Exact {
-  other = Exact.of(number)
-  exponent = min(@exponent, other.exponent)
-  Exact { digits: @digits_at(exponent).add(other.digits_at(exponent)), exponent }
-}
-
-fn Exact.to_float(self) -> F64 {
-  "{@digits}e{@exponent}".to_float() else panic("it's no more than an opening or a limit")
+  BigDecimal.of(high).plus(-low).plus(-step).digits.sign() > 0
 }

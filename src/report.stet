@@ -10,7 +10,7 @@ pub type Precision = rounded | full
 const significant_digits = 6
 
 // An opening that's short of a limit by no more than this share of itself is at that limit.
-const rounding_share = 1e-12
+const at_limit_tolerance = 1e-12
 
 pub fn render(job: Job, answer: Answer, alike_groups: [List<Size>], precision: Precision) -> Text {
   // The report has the verdict on this answer.
@@ -85,14 +85,14 @@ fn key_table(job: Job, answer: Answer, alike_groups: [List<Size>], precision: Pr
 }
 
 fn is_at_max(limits: Limits, opening: Amount) -> Bool {
-  limits.max is some(most) and most - opening <= rounding_share * opening
+  limits.max is some(most) and most - opening <= at_limit_tolerance * opening
 }
 
 fn is_at_step_limit(limits: Limits, openings: [Amount], key: Size) -> Bool {
   step = limits.step else return false
   [key - 1, key + 1].any(beside => {
     openings.get(beside) is some(other)
-      and step - (openings[key] - other).abs() <= rounding_share * max(openings[key], other)
+      and step - (openings[key] - other).abs() <= at_limit_tolerance * max(openings[key], other)
   })
 }
 
