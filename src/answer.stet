@@ -6,6 +6,8 @@ import ./exact { Sheet }
 import ./job { Amount, Clicks, Job, Limits }
 import ./limited
 import ./optimality
+import ./reach
+import ./reach_check
 import ./rounding
 import ./run_check
 import ./run_optimality
@@ -54,9 +56,7 @@ pub fn fit(job: Job) -> Answer {
     optimality.is_optimal(checked_sheet(job, result.openings))
   }
 
-  claim if succeeds {
-    run_optimality.is_within_limits(checked_sheet(job, result.openings))
-  }
+  claim if succeeds { reach.is_within_limits(checked_sheet(job, result.openings)) }
 
   claim if succeeds and result.is_optimal() and job.limits.has_any() {
     run_optimality.is_optimal(checked_sheet(job, result.openings))
@@ -84,7 +84,7 @@ pub fn fit(job: Job) -> Answer {
 
   // What the operator is told to set is within the limits as they were given.
   claim if succeeds {
-    run_optimality.is_within_limits(as_set(exact.sheet_of(job, result.openings), result.dials))
+    reach.is_within_limits(as_set(exact.sheet_of(job, result.openings), result.dials))
   }
 
   // Every strip is there, in order, with what it needs and what the operator's settings leave on
@@ -101,7 +101,7 @@ pub fn fit(job: Job) -> Answer {
   limits = solver_limits.of(job)
   openings = if limits.has_any() { limited.solve(Job { ..job, limits }) } else { solver.solve(job) }
   sheet = checked_sheet(job, openings)
-  if not run_check.is_within_limits(sheet) { panic("the solver keeps within the limits") }
+  if not reach_check.is_within_limits(sheet) { panic("the solver keeps within the limits") }
 
   improvable_keys = if job.limits.has_any() {
     keys_of_improvable_run(sheet)
@@ -109,7 +109,7 @@ pub fn fit(job: Job) -> Answer {
     check.improvable_keys(sheet)
   }
 
-  out_of_reach = run_check.strips_out_of_reach(sheet)
+  out_of_reach = reach_check.strips_out_of_reach(sheet)
   dials = if sheet.click is some(click) { some(dials_for(sheet, click)) } else { none }
   strips = strips_of(job, as_set(sheet, dials))
   Answer { limits, openings, dials, strips, improvable_keys, out_of_reach }
@@ -121,8 +121,7 @@ fn checked_sheet(job: Job, openings: [Amount]) -> Sheet {
 }
 
 fn dials_for(sheet: Sheet, click: Integer) -> Dials {
-  proved require rounding.has_whole_limits(sheet, click.value()),
-    run_optimality.is_within_limits(sheet)
+  proved require rounding.has_whole_limits(sheet, click.value()), reach.is_within_limits(sheet)
   claim if succeeds {
     rounding.is_allowed(sheet, click.value(), result.clicks)
       and rounding.is_nearest(sheet, click.value(), result.clicks)
@@ -143,7 +142,7 @@ fn as_set(take sheet: Sheet, dials: Dials?) -> Sheet {
       and old sheet.click is some(click)
       and click.value() > 0
       and rounding.is_allowed(old sheet, click.value(), rounded.clicks) {
-    run_optimality.is_within_limits(result)
+    reach.is_within_limits(result)
   }
 
   if dials is some(rounded) { sheet.dialed(rounded.clicks) } else { sheet }
@@ -170,7 +169,7 @@ fn strips_of(job: Job, sheet: Sheet) -> List<Strip> {
 }
 
 fn keys_of_improvable_run(sheet: Sheet) -> List<Size> {
-  proved require run_optimality.is_within_limits(sheet)
+  proved require reach.is_within_limits(sheet)
   claim if result.is_empty() {
     run_optimality.is_optimal(sheet)
   } else {
@@ -201,7 +200,7 @@ spec fn is_a_run_at_fault(keys: [Size], sheet: Sheet) -> Bool {
 spec fn are_the_strips_out_of_reach(strips: [Size], sheet: Sheet) -> Bool {
   (every strip in strips { strip < sheet.coverage.size })
     and every strip in 0..sheet.coverage.size {
-      strips.has(strip) == run_optimality.is_out_of_reach(sheet, strip)
+      strips.has(strip) == reach.is_out_of_reach(sheet, strip)
     }
 }
 

@@ -67,6 +67,17 @@ fn is_settled(
   slope.mul(slope).mul_int(tolerance_parts).compare(dot(effect, effect).mul(blank_error)) <= 0
 }
 
+// Returns what the keys in `first..end` deliver to a strip, with each at an opening of 1.
+pub fn effect_on(sheet: Sheet, strip: Size, first: Size, end: Size) -> Integer {
+  proved require strip < sheet.coverage.size, first <= end <= sheet.openings.size
+  claim result.value() == optimality.effect_on(sheet, strip, first, end)
+
+  var total = Integer.from_int(0)
+  for key in reverse first..end { total = total.add(sheet.effects[key][strip]) }
+
+  total
+}
+
 pub fn dot(a: [Integer], b: [Integer]) -> Integer {
   require a.size == b.size
   claim result.value() == optimality.dot(values(a), values(b), a.size)

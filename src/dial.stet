@@ -5,8 +5,8 @@
 import big { Integer }
 import ./exact { Sheet }
 import ./job { Clicks, max_clicks }
+import ./reach
 import ./rounding
-import ./run_optimality
 
 pub data TooManyClicks { key: Size }
 
@@ -29,7 +29,7 @@ pub fn clicks_for(sheet: Sheet, click: Integer) -> List<Clicks> {
   claim if succeeds { rounding.is_nearest(sheet, click.value(), result) }
   claim if succeeds
       and rounding.has_whole_limits(sheet, click.value())
-      and run_optimality.is_within_limits(sheet) {
+      and reach.is_within_limits(sheet) {
     rounding.is_allowed(sheet, click.value(), result)
   }
 

@@ -18,6 +18,15 @@ pub spec fn ink_from(sheet: Sheet, strip: Int, keys: Int) -> Int {
     + sheet.effects[keys - 1][strip].value() * sheet.openings[keys - 1].value()
 }
 
+// What the keys in `first..end` deliver to a strip, with each at an opening of 1.
+pub spec fn effect_on(sheet: Sheet, strip: Int, first: Int, end: Int) -> Int {
+  require 0 <= strip < sheet.coverage.size, 0 <= first <= end <= sheet.openings.size
+  decreases end - first
+
+  if first == end { return 0 }
+  sheet.effects[first][strip].value() + effect_on(sheet, strip, first + 1, end)
+}
+
 pub spec fn errors_of(sheet: Sheet) -> [Int] {
   range_list(0, sheet.coverage.size).map(strip => error_at(sheet, strip))
 }

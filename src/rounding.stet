@@ -2,7 +2,7 @@
 // built. Openings and the click are in the sheet's units.
 import big { Integer }
 import ./exact { Sheet }
-import ./run_optimality { is_key_within_limits, is_within_limits }
+import ./reach { is_key_within_limits, is_within_limits }
 
 // Each key has a number of clicks, and the openings that they give are within the limits.
 pub spec fn is_allowed(sheet: Sheet, click: Int, clicks: [Int]) -> Bool {

@@ -2,44 +2,22 @@
 // move together, so it tries every run of neighbors. Like the check of single keys, it's exact, and
 // shares no code with the solver.
 import big { Integer }
-import ./check { dot }
+import ./check { dot, effect_on }
 import ./exact { Sheet }
 import ./optimality { errors_of, values }
+import ./reach
 import ./run_faults { is_clear }
-import ./run_optimality {
-  is_out_of_reach, is_settled, meets_a_limit, removes_no_ink, saves_little, slope_of,
-}
+import ./run_optimality { is_settled, meets_a_limit, saves_little, slope_of }
 
 // A run passes if moving it would save no more than one part in this many of the squared error that
 // a blank sheet has. That's looser than for a job without limits. The error is flat around a free
 // optimum, but it slopes at a limit, so there a float's last digit is worth about 10^-16.
 const tolerance_parts = 1_000_000_000_000
 
-pub fn is_within_limits(sheet: Sheet) -> Bool {
-  claim result == run_optimality.is_within_limits(sheet)
-
-  for key in 0..sheet.openings.size {
-    if not is_key_within_limits(sheet, key) { return false }
-  }
-
-  true
-}
-
-fn is_key_within_limits(sheet: Sheet, key: Size) -> Bool {
-  proved require key < sheet.openings.size
-  claim result == run_optimality.is_key_within_limits(sheet, key)
-
-  opening = sheet.openings[key]
-  if opening.sign() < 0 { return false }
-  if sheet.max is some(most) and opening.compare(most) > 0 { return false }
-  step = sheet.step else return true
-  key == 0 or opening.sub(sheet.openings[key - 1]).abs().compare(step) <= 0
-}
-
 // Returns the first and last keys of a run that could be moved to reduce the error, and has no
 // shorter such run inside it. The openings are optimal if there's none.
 pub fn improvable_run(sheet: Sheet) -> (Size, Size)? {
-  proved require run_optimality.is_within_limits(sheet)
+  proved require reach.is_within_limits(sheet)
   require every effect in sheet.effects {
     every amount in effect { amount.sign() >= 0 }
   }
@@ -121,7 +99,7 @@ fn joined(left: Run, take right: Run) -> Run {
 
 fn can_improve(sheet: Sheet, run: Run, blank_error: Integer) -> Bool {
   proved require run.describes(sheet), blank_error.value() == run_optimality.blank_error(sheet)
-  proved require run_optimality.is_within_limits(sheet)
+  proved require reach.is_within_limits(sheet)
   claim result == not is_settled(sheet, run.first, run.last + 1)
 
   (pull, room) = (run.slope.abs(), room_to_move(sheet, run, is_up: run.slope.sign() < 0))
@@ -146,13 +124,13 @@ fn can_improve(sheet: Sheet, run: Run, blank_error: Integer) -> Bool {
 
 // Returns how far the limits let the run move, or none if nothing stops it.
 fn room_to_move(sheet: Sheet, run: Run, is_up: Bool) -> Integer? {
-  proved require run.describes(sheet), run_optimality.is_within_limits(sheet)
+  proved require run.describes(sheet), reach.is_within_limits(sheet)
   claim is_clear(sheet, run.first, run.last + 1, is_up, result)
   claim if result is some(room) {
     room.value() >= 0 and meets_a_limit(sheet, run.first, run.last + 1, is_up, room.value())
   }
 
-  prove run_optimality.is_key_within_limits(sheet, run.first)
+  prove reach.is_key_within_limits(sheet, run.first)
 
   var room: Integer? = if is_up { sheet.max.map(most => most.sub(run.highest)) } else { run.lowest }
   step = sheet.step else return room
@@ -200,32 +178,4 @@ fn curvature_of(sheet: Sheet, run: Run) -> Integer {
     List.filled_by(sheet.coverage.size, strip => effect_on(sheet, strip, run.first, run.last + 1))
   prove values(effect) == run_optimality.effect_of(sheet, run.first, run.last + 1)
   dot(effect, effect)
-}
-
-// Returns the strips that need more than they'd get with every key at the maximum.
-pub fn strips_out_of_reach(sheet: Sheet) -> List<Size> {
-  claim every strip in result { strip < sheet.coverage.size }
-  claim every strip in 0..sheet.coverage.size { result.has(strip) == is_out_of_reach(sheet, strip) }
-
-  var strips = List<Size>()
-  most = sheet.max else return strips
-  for strip, needed in sheet.coverage {
-    invariant every done in strips { done < strip }
-
-    full_ink = effect_on(sheet, strip, 0, sheet.openings.size).mul(most)
-    if needed.compare(full_ink) > 0 { strips.push(strip) }
-  }
-
-  strips
-}
-
-// Returns what the keys in `first..end` deliver to a strip, with each at an opening of 1.
-fn effect_on(sheet: Sheet, strip: Size, first: Size, end: Size) -> Integer {
-  proved require strip < sheet.coverage.size, first <= end <= sheet.openings.size
-  claim result.value() == run_optimality.effect_on(sheet, strip, first, end)
-
-  var total = Integer.from_int(0)
-  for key in reverse first..end { total = total.add(sheet.effects[key][strip]) }
-
-  total
 }

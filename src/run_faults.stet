@@ -2,9 +2,10 @@
 import big { Integer }
 import ./exact { Sheet }
 import ./optimality { errors_of }
+import ./reach { is_within_limits }
 import ./run_optimality {
-  blank_error, curvature_of, effect_of, is_settled, is_within_limits, move_helps, saves_little,
-  slope_of, stays_within,
+  blank_error, curvature_of, effect_of, is_settled, move_helps, saves_little, slope_of,
+  stays_within,
 }
 
 // Whether the run can move by `room` before it passes a limit, or by any amount if that's none.
@@ -99,7 +100,7 @@ proof fn key_stays_within(
   parts: Int,
 ) {
   require 0 <= first < end <= sheet.openings.size, 0 <= key < sheet.openings.size
-  require run_optimality.is_key_within_limits(sheet, key)
+  require reach.is_key_within_limits(sheet, key)
   require is_clear(sheet, first, end, is_up, room),
     parts > 0,
     if is_up { move >= 0 } else { move <= 0 }

@@ -2,46 +2,12 @@
 // this is built. A run is the keys in `first..end`.
 import big { Integer }
 import ./exact { Sheet }
-import ./optimality { dot, error_after, errors_of, values }
-
-// No opening is negative or above the maximum, and no two neighbors differ by more than the step.
-pub spec fn is_within_limits(sheet: Sheet) -> Bool {
-  every key in 0..sheet.openings.size { is_key_within_limits(sheet, key) }
-}
-
-pub spec fn is_key_within_limits(sheet: Sheet, key: Int) -> Bool {
-  require 0 <= key < sheet.openings.size
-
-  opening = sheet.openings[key].value()
-  opening >= 0
-    and (if sheet.max is some(most) { opening <= most.value() })
-    and if key > 0 and sheet.step is some(step) {
-      -step.value() <= opening - sheet.openings[key - 1].value() <= step.value()
-    }
-}
-
-// What a run delivers to a strip, with each of its keys at an opening of 1.
-pub spec fn effect_on(sheet: Sheet, strip: Int, first: Int, end: Int) -> Int {
-  require 0 <= strip < sheet.coverage.size, 0 <= first <= end <= sheet.openings.size
-  decreases end - first
-
-  if first == end { return 0 }
-  sheet.effects[first][strip].value() + effect_on(sheet, strip, first + 1, end)
-}
+import ./optimality { dot, effect_on, error_after, errors_of, values }
 
 pub spec fn effect_of(sheet: Sheet, first: Int, end: Int) -> [Int] {
   require 0 <= first <= end <= sheet.openings.size
 
   range_list(0, sheet.coverage.size).map(strip => effect_on(sheet, strip, first, end))
-}
-
-// Whether the strip needs more than it would get with every key at the maximum.
-pub spec fn is_out_of_reach(sheet: Sheet, strip: Int) -> Bool {
-  require 0 <= strip < sheet.coverage.size
-
-  sheet.max is some(most)
-    and sheet.coverage[strip].value()
-      > effect_on(sheet, strip, 0, sheet.openings.size) * most.value()
 }
 
 // A key's opening after a run moves by `move / parts`, times parts.
