@@ -176,8 +176,8 @@ fn keys_of_improvable_run(sheet: Sheet) -> List<Size> {
     is_a_run_at_fault(result, sheet)
   }
 
-  (first, last) = run_check.improvable_run(sheet) else return []
-  List.filled_by(last + 1 - first, at => first + at)
+  run = run_check.improvable_run(sheet) else return []
+  List.filled_by(run.end - run.first, at => run.first + at)
 }
 
 spec fn are_the_clicks_to_dial(clicks: [Int], sheet: Sheet) -> Bool {

@@ -11,6 +11,9 @@ pub const max_clicks = 1_000_000
 
 pub type Clicks = Int where 0 <= it <= max_clicks
 
+// The neighboring keys in `first..end`, so `end` is just after the last of them.
+pub data Run { first: Size, end: Size }
+
 // What the press can reach, in the units of the openings.
 pub data Limits {
   max: Limit? = none,   // No key opens further than this.

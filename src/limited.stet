@@ -6,7 +6,7 @@
 // or hold that costs most is released, until none costs anything.
 import math
 import ./blade
-import ./job { Amount, Job, Limits }
+import ./job { Amount, Job, Limits, Run }
 import ./linear
 import ./solver { Overflow, least_gain, least_level, max_rounds_per_key }
 import ./wide { Wide }
@@ -73,9 +73,6 @@ data Key {
   tie: Tie = :loose,
   hold: Hold? = :shut,
 }
-
-// The keys in `first..end`.
-data Run { first: Size, end: Size }
 
 data FreeBlock { run: Run, effect: Ink }
 

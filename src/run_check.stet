@@ -4,6 +4,7 @@
 import big { Integer }
 import ./check { dot, effect_on }
 import ./exact { Sheet }
+import ./job { Run }
 import ./optimality { errors_of, values }
 import ./reach
 import ./run_faults { is_clear }
@@ -14,35 +15,35 @@ import ./run_optimality { is_settled, meets_a_limit, saves_little, slope_of }
 // optimum, but it slopes at a limit, so there a float's last digit is worth about 10^-16.
 const tolerance_parts = 1_000_000_000_000
 
-// Returns the first and last keys of a run that could be moved to reduce the error, and has no
-// shorter such run inside it. The openings are optimal if there's none.
-pub fn improvable_run(sheet: Sheet) -> (Size, Size)? {
+// Returns a run that could be moved to reduce the error, and has no shorter such run inside it. The
+// openings are optimal if there's none.
+pub fn improvable_run(sheet: Sheet) -> Run? {
   proved require reach.is_within_limits(sheet)
   require every effect in sheet.effects {
     every amount in effect { amount.sign() >= 0 }
   }
 
   claim if result is none { run_optimality.is_optimal(sheet) }
-  claim if result is some((first, last)) {
-    first <= last < sheet.openings.size and not is_settled(sheet, first, last + 1)
+  claim if result is some(found) {
+    found.first < found.end <= sheet.openings.size and not is_settled(sheet, found.first, found.end)
   }
 
   errors = check.strip_errors(sheet)
   blank_error = dot(sheet.coverage, sheet.coverage)
   keys = List.filled_by(sheet.openings.size, key => single_key(sheet, errors, key))
   for last in 0..keys.size {
-    invariant every done in 0..last {
-      every first in 0..=done { is_settled(sheet, first, done + 1) }
+    invariant every end in 1..=last {
+      every first in 0..end { is_settled(sheet, first, end) }
     }
 
     var run = copy keys[last]
     loop {
-      invariant run.last == last and run.describes(sheet)
-      invariant every first in run.first + 1..=last { is_settled(sheet, first, last + 1) }
+      invariant run.end == keys[last].end and run.describes(sheet)
+      invariant every first in run.first + 1..run.end { is_settled(sheet, first, run.end) }
 
-      if can_improve(sheet, run, blank_error) { return (run.first, last) }
+      if can_improve(sheet, run, blank_error) { return Run { first: run.first, end: run.end } }
       if run.first == 0 { break }
-      proof run_optimality.runs_add_up(sheet, run.first - 1, last + 1)
+      proof run_optimality.runs_add_up(sheet, run.first - 1, run.end)
       run = joined(keys[run.first - 1], run)
     }
   }
@@ -50,35 +51,36 @@ pub fn improvable_run(sheet: Sheet) -> (Size, Size)? {
   none
 }
 
-// Moving a run by t adds 2 * t * slope + t² * curvature to the squared error.
-data Run {
+// The run `first..end`, with all that the check needs to know about it. Moving it by t adds
+// 2 * t * slope + t² * curvature to the squared error.
+data MeasuredRun {
   first: Size,
-  last: Size,
+  end: Size,
   lowest: Integer,
   highest: Integer,
   slope: Integer,
   least_curvature: Integer,  // This leaves out the keys' overlap, which can only add to it.
 }
 
-spec fn Run.describes(self, sheet: Sheet) -> Bool {
-  @first <= @last < sheet.openings.size
-    and (any key in @first..=@last { sheet.openings[key].value() == @lowest.value() })
-    and (any key in @first..=@last { sheet.openings[key].value() == @highest.value() })
-    and (every key in @first..=@last {
+spec fn MeasuredRun.describes(self, sheet: Sheet) -> Bool {
+  @first < @end <= sheet.openings.size
+    and (any key in @first..@end { sheet.openings[key].value() == @lowest.value() })
+    and (any key in @first..@end { sheet.openings[key].value() == @highest.value() })
+    and (every key in @first..@end {
       @lowest.value() <= sheet.openings[key].value() <= @highest.value()
     })
-    and @slope.value() == slope_of(sheet, @first, @last + 1)
-    and 0 <= @least_curvature.value() <= run_optimality.curvature_of(sheet, @first, @last + 1)
+    and @slope.value() == slope_of(sheet, @first, @end)
+    and 0 <= @least_curvature.value() <= run_optimality.curvature_of(sheet, @first, @end)
 }
 
-fn single_key(sheet: Sheet, errors: [Integer], key: Size) -> Run {
+fn single_key(sheet: Sheet, errors: [Integer], key: Size) -> MeasuredRun {
   proved require key < sheet.openings.size, values(errors) == errors_of(sheet)
-  claim result.first == key and result.last == key and result.describes(sheet)
+  claim result.first == key and result.end == key + 1 and result.describes(sheet)
 
   proof run_optimality.one_key_is_a_run(sheet, key)
-  Run {
+  MeasuredRun {
     first: key,
-    last: key,
+    end: key + 1,
     lowest: sheet.openings[key],
     highest: sheet.openings[key],
     slope: dot(sheet.effects[key], errors),
@@ -86,10 +88,10 @@ fn single_key(sheet: Sheet, errors: [Integer], key: Size) -> Run {
   }
 }
 
-fn joined(left: Run, take right: Run) -> Run {
-  Run {
+fn joined(left: MeasuredRun, take right: MeasuredRun) -> MeasuredRun {
+  MeasuredRun {
     first: left.first,
-    last: right.last,
+    end: right.end,
     lowest: if left.lowest.compare(right.lowest) < 0 { left.lowest } else { right.lowest },
     highest: if left.highest.compare(right.highest) > 0 { left.highest } else { right.highest },
     slope: left.slope.add(right.slope),
@@ -97,10 +99,10 @@ fn joined(left: Run, take right: Run) -> Run {
   }
 }
 
-fn can_improve(sheet: Sheet, run: Run, blank_error: Integer) -> Bool {
+fn can_improve(sheet: Sheet, run: MeasuredRun, blank_error: Integer) -> Bool {
   proved require run.describes(sheet), blank_error.value() == run_optimality.blank_error(sheet)
   proved require reach.is_within_limits(sheet)
-  claim result == not is_settled(sheet, run.first, run.last + 1)
+  claim result == not is_settled(sheet, run.first, run.end)
 
   (pull, room) = (run.slope.abs(), room_to_move(sheet, run, is_up: run.slope.sign() < 0))
 
@@ -108,26 +110,20 @@ fn can_improve(sheet: Sheet, run: Run, blank_error: Integer) -> Bool {
   is_in_doubt = saves_too_much(pull, run.least_curvature, room, blank_error)
   curvature = if is_in_doubt { curvature_of(sheet, run) } else { run.least_curvature }
   if is_in_doubt and saves_too_much(pull, curvature, room, blank_error) {
-    proof run_faults.best_move_helps(sheet, run.first, run.last + 1, run.slope, curvature, room)
+    proof run_faults.best_move_helps(sheet, run.first, run.end, run.slope, curvature, room)
     return true
   }
 
-  proof run_optimality.little_saving_suffices(
-    sheet,
-    run.first,
-    run.last + 1,
-    curvature.value(),
-    room,
-  )
+  proof run_optimality.little_saving_suffices(sheet, run.first, run.end, curvature.value(), room)
   false
 }
 
 // Returns how far the limits let the run move, or none if nothing stops it.
-fn room_to_move(sheet: Sheet, run: Run, is_up: Bool) -> Integer? {
+fn room_to_move(sheet: Sheet, run: MeasuredRun, is_up: Bool) -> Integer? {
   proved require run.describes(sheet), reach.is_within_limits(sheet)
-  claim is_clear(sheet, run.first, run.last + 1, is_up, result)
+  claim is_clear(sheet, run.first, run.end, is_up, result)
   claim if result is some(room) {
-    room.value() >= 0 and meets_a_limit(sheet, run.first, run.last + 1, is_up, room.value())
+    room.value() >= 0 and meets_a_limit(sheet, run.first, run.end, is_up, room.value())
   }
 
   prove reach.is_key_within_limits(sheet, run.first)
@@ -141,9 +137,9 @@ fn room_to_move(sheet: Sheet, run: Run, is_up: Bool) -> Integer? {
     )
   }
 
-  if run.last + 1 < sheet.openings.size {
+  if run.end < sheet.openings.size {
     room =
-      lesser(room, room_beside(sheet.openings[run.last], sheet.openings[run.last + 1], step, is_up))
+      lesser(room, room_beside(sheet.openings[run.end - 1], sheet.openings[run.end], step, is_up))
   }
 
   room
@@ -170,12 +166,11 @@ fn saves_too_much(pull: Integer, curvature: Integer, room: Integer?, blank_error
   pull.mul(pull).mul_int(tolerance_parts).compare(curvature.mul(blank_error)) > 0
 }
 
-fn curvature_of(sheet: Sheet, run: Run) -> Integer {
-  proved require run.first <= run.last < sheet.openings.size
-  claim result.value() == run_optimality.curvature_of(sheet, run.first, run.last + 1)
+fn curvature_of(sheet: Sheet, run: MeasuredRun) -> Integer {
+  proved require run.first < run.end <= sheet.openings.size
+  claim result.value() == run_optimality.curvature_of(sheet, run.first, run.end)
 
-  effect =
-    List.filled_by(sheet.coverage.size, strip => effect_on(sheet, strip, run.first, run.last + 1))
-  prove values(effect) == run_optimality.effect_of(sheet, run.first, run.last + 1)
+  effect = List.filled_by(sheet.coverage.size, strip => effect_on(sheet, strip, run.first, run.end))
+  prove values(effect) == run_optimality.effect_of(sheet, run.first, run.end)
   dot(effect, effect)
 }

@@ -63,8 +63,8 @@ pub spec fn is_settled(sheet: Sheet, first: Int, end: Int) -> Bool {
 }
 
 pub spec fn is_optimal(sheet: Sheet) -> Bool {
-  every last in 0..sheet.openings.size {
-    every first in 0..=last { is_settled(sheet, first, last + 1) }
+  every end in 1..=sheet.openings.size {
+    every first in 0..end { is_settled(sheet, first, end) }
   }
 }
 
