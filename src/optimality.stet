@@ -108,14 +108,13 @@ proof fn no_move_helps(sheet: Sheet, key: Int, move: Int, parts: Int) {
   errors = errors_of(sheet)
   error_is_a_parabola(errors, effect, move, parts, strips)
   squares_are_nonnegative(effect, errors, strips)
-  saving_is_small(
-    dot(effect, errors, strips),
-    dot(effect, effect, strips),
-    dot(needs, needs, strips),
-    sheet.openings[key].value(),
-    move,
-    parts,
-  )
+
+  // A shut key whose slope points up can only move uphill.
+  slope = dot(effect, errors, strips)
+  if sheet.openings[key].value() == 0 and slope >= 0 { return }
+
+  (curvature, blank) = (dot(effect, effect, strips), dot(needs, needs, strips))
+  saving_is_small(1_000_000_000_000_000_000, -slope, curvature, blank, move, parts)
 }
 
 pub proof fn error_is_a_parabola(errors: [Int], effect: [Int], move: Int, parts: Int, count: Int) {
@@ -135,30 +134,27 @@ pub proof fn squares_are_nonnegative(a: [Int], b: [Int], count: Int) {
   if count > 0 { squares_are_nonnegative(a, b, count - 1) }
 }
 
-proof fn saving_is_small(
-  slope: Int,
+// If the best move saves no more than one part in `tolerance_parts` of `blank`, then nor does a
+// move of `move / parts`. The pull is how steeply the error falls in the direction of a positive
+// move.
+pub proof fn saving_is_small(
+  tolerance_parts: Int,
+  pull: Int,
   curvature: Int,
   blank: Int,
-  opening: Int,
   move: Int,
   parts: Int,
 ) {
-  require curvature >= 0, blank >= 0, curvature > 0 or slope == 0
-  require (opening == 0 and slope >= 0)
-    or 1_000_000_000_000_000_000 * (slope * slope) <= curvature * blank
-  claim if parts > 0 and parts * opening + move >= 0 {
-    -1_000_000_000_000_000_000 * (2 * move * parts * slope + move * move * curvature)
-      <= parts * parts * blank
-  }
+  require tolerance_parts > 0, curvature >= 0, blank >= 0
+  require tolerance_parts * (pull * pull) <= curvature * blank
+  claim tolerance_parts * (2 * move * parts * pull - move * move * curvature)
+    <= parts * parts * blank
 
-  // Completing the square shows that no move saves more than slope² / curvature.
-  saving = -(2 * move * parts * slope + move * move * curvature)
-  rest = move * curvature + parts * slope
-  prove rest * rest >= 0
-
-  // The completed square.
-  prove curvature * saving == parts * parts * (slope * slope) - rest * rest
-  if curvature > 0 and not (opening == 0 and slope >= 0) {
-    prove curvature * (1_000_000_000_000_000_000 * saving) <= curvature * (parts * parts * blank)
-  }
+  // Completing the square shows that no move saves more than pull² / curvature.
+  saving = 2 * move * parts * pull - move * move * curvature
+  rest = move * curvature - parts * pull
+  spare = curvature * blank - tolerance_parts * (pull * pull)
+  prove curvature * (parts * parts * blank - tolerance_parts * saving)
+    == parts * parts * spare + tolerance_parts * (rest * rest)
+  prove parts * parts * spare >= 0 and tolerance_parts * (rest * rest) >= 0
 }

@@ -217,7 +217,7 @@ proof fn no_move_helps(
       move_is_within_room(sheet, first, end, slope < 0, known.value(), move, parts)
       stopped_saving_is_small(slope.abs(), curvature, blank, known.value(), downhill, parts)
     } else {
-      free_saving_is_small(slope.abs(), curvature, blank, downhill, parts)
+      optimality.saving_is_small(1_000_000_000_000, slope.abs(), curvature, blank, downhill, parts)
     }
   }
 }
@@ -249,16 +249,6 @@ proof fn less_curvature_saves_more(
   require less <= curvature, downhill == if slope < 0 { move } else { -move }
   claim -(2 * move * parts * slope + move * move * curvature)
     <= 2 * downhill * parts * slope.abs() - downhill * downhill * less
-}
-
-proof fn free_saving_is_small(pull: Int, curvature: Int, blank: Int, move: Int, parts: Int) {
-  require curvature >= 0, blank >= 0, 1_000_000_000_000 * (pull * pull) <= curvature * blank
-  claim 1_000_000_000_000 * (2 * move * parts * pull - move * move * curvature)
-    <= parts * parts * blank
-
-  // Completing the square shows that no move saves more than pull² / curvature.
-  rest = move * curvature - parts * pull
-  prove rest * rest >= 0
 }
 
 proof fn stopped_saving_is_small(
