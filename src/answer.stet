@@ -21,8 +21,8 @@ pub data Dials { clicks: List<Clicks>, openings: List<Amount> }
 
 // Only `fit` can make one, so no answer skips the check.
 pub type Answer {
-  // What the openings were fitted to. With a click, that's the whole clicks in the job's limits.
-  pub readonly limits: Limits,
+  // The job's limits or, with a click, the whole clicks that fit in them.
+  pub readonly fitted_limits: Limits,
   // These are the ones that were checked, before any rounding to clicks.
   pub readonly openings: List<Amount>,
   // Only a job with a click has these.
@@ -112,7 +112,7 @@ pub fn fit(job: Job) -> Answer {
   out_of_reach = reach_check.strips_out_of_reach(sheet)
   dials = if sheet.click is some(click) { some(dials_for(sheet, click)) } else { none }
   strips = strips_of(job, as_set(sheet, dials))
-  Answer { limits, openings, dials, strips, improvable_keys, out_of_reach }
+  Answer { fitted_limits: limits, openings, dials, strips, improvable_keys, out_of_reach }
 }
 
 // The check works out the whole clicks for itself, since a float can't always hold them.

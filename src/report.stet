@@ -14,10 +14,10 @@ const at_limit_tolerance = 1e-12
 
 pub fn render(job: Job, answer: Answer, alike_groups: [List<Size>], precision: Precision) -> Text {
   // The report has the verdict on this answer.
-  claim result.contains(verdict(job, answer))
+  claim result.contains(verdict(answer))
 
   keys = key_table(job, answer, alike_groups, precision)
-  var text = "{keys}\n{strip_table(answer, precision)}\n{verdict(job, answer)}"
+  var text = "{keys}\n{strip_table(answer, precision)}\n{verdict(answer)}"
   if not answer.out_of_reach.is_empty() {
     strips = names_of("strip", answer.out_of_reach)
     text.add("Out of reach: even with every key at max, too little ink gets to {strips}.\n")
@@ -33,7 +33,7 @@ pub fn render(job: Job, answer: Answer, alike_groups: [List<Size>], precision: P
 
 fn group_name(at: Size) -> Text { "Alike group {at + 1}" }
 
-fn verdict(job: Job, answer: Answer) -> Text {
+fn verdict(answer: Answer) -> Text {
   claim result.starts_with(
     if not answer.improvable_keys.is_empty() {
       "NOT OPTIMAL:"
@@ -46,7 +46,7 @@ fn verdict(job: Job, answer: Answer) -> Text {
 
   if answer.is_optimal() and answer.dials is not none {
     "Rounded to whole clicks, from openings that the check found optimal.\n"
-  } else if answer.is_optimal() and job.limits.has_any() {
+  } else if answer.is_optimal() and answer.fitted_limits.has_any() {
     "Optimal: within the limits, moving a key or a run of neighboring keys either way can't reduce the error.\n"
   } else if answer.is_optimal() {
     "Optimal: opening a shut key, or nudging an open one either way, can't reduce the error.\n"
@@ -62,26 +62,38 @@ fn key_table(job: Job, answer: Answer, alike_groups: [List<Size>], precision: Pr
   var rows: List<List<Text>> = [heading]
   openings = answer.dials?.openings else answer.openings
   for key, opening in openings {
-    var notes = List<Text>()
-    if opening == 0.0 { notes.push("shut") }
-    if is_at_max(answer.limits, opening) { notes.push("at max") }
-    if is_at_step_limit(answer.limits, openings, key) { notes.push("at step limit") }
-    if job.effects[key].all(amount => amount == 0.0) { notes.push("delivers no ink") }
-    if alike_groups.find_where(group => group.has(key)) is some(at) {
-      notes.push(group_name(at).lower_ascii())
-    }
-
     var row: List<Text> = ["{key + 1}", opening_text(opening, precision)]
     if answer.dials is some(dials) and job.click is some(click) {
       if precision is :full { row[1] = exact_opening_text(dials.clicks[key], click) }
       row.push("{dials.clicks[key]}")
     }
 
-    row.push(notes.join(", "))
+    row.push(
+      notes_on(key, job.effects[key], openings, answer.fitted_limits, alike_groups).join(", ")
+    )
     rows.push(row)
   }
 
   unicode.format_table(rows, List.filled(heading.size, unicode.Align.right))
+}
+
+fn notes_on(
+  key: Size,
+  effect: [Amount],
+  openings: [Amount],
+  limits: Limits,
+  alike_groups: [List<Size>],
+) -> List<Text> {
+  var notes = List<Text>()
+  if openings[key] == 0.0 { notes.push("shut") }
+  if is_at_max(limits, openings[key]) { notes.push("at max") }
+  if is_at_step_limit(limits, openings, key) { notes.push("at step limit") }
+  if effect.all(amount => amount == 0.0) { notes.push("delivers no ink") }
+  if alike_groups.find_where(group => group.has(key)) is some(at) {
+    notes.push(group_name(at).lower_ascii())
+  }
+
+  notes
 }
 
 fn is_at_max(limits: Limits, opening: Amount) -> Bool {
