@@ -1,5 +1,5 @@
 // The solver proposes the openings, and the check decides whether they're optimal.
-import big { Integer }
+import ./big_decimal { BigDecimal }
 import ./check
 import ./dial
 import ./exact { Sheet }
@@ -16,136 +16,93 @@ import ./solver_limits
 
 pub data Strip { needed: Amount, delivered: F64, error: F64 }
 
-// What to set on the keys' dials, and the float that's nearest to each opening that it gives.
-pub data Dials { clicks: List<Clicks>, openings: List<Amount> }
-
 // Only `fit` can make one, so no answer skips the check.
 pub type Answer {
   // The job's limits or, with a click, the whole clicks that fit in them.
   pub readonly fitted_limits: Limits,
-  // These are the ones that were checked, before any rounding to clicks.
-  pub readonly openings: List<Amount>,
-  // Only a job with a click has these.
-  pub readonly dials: Dials?,
-  // What the dials leave on the sheet, or else what the openings do.
-  pub readonly strips: List<Strip>,
+  // The solver's openings, which are checked before any rounding to clicks.
+  pub readonly checked_openings: List<Amount>,
+  // The keys that failed that check.
   pub readonly improvable_keys: List<Size>,
   // The strips that --max leaves short, whatever the openings.
   pub readonly out_of_reach: List<Size>,
+  // What the operator is to set: the checked openings or, with a click, the nearest whole clicks.
+  pub readonly openings: List<BigDecimal>,
+  // What to dial for each of those. Only a job with a click has these.
+  pub readonly clicks: List<Clicks>?,
+  // What `openings` leave on the sheet.
+  pub readonly strips: List<Strip>,
 }
 
 pub fn Answer.is_optimal(self) -> Bool { @improvable_keys.is_empty() }
 
 pub fn fit(job: Job) -> Answer {
-  claim if succeeds { result.openings.size == job.effects.size }
+  // The claims are about the sheet with the job's own numbers, and the one that's checked, which is
+  // the same but for its limits being whole clicks.
+  spec given = exact.sheet_of(job, result.checked_openings)
+  spec checked = dial.in_whole_clicks(given)
 
-  // The other claims are about two sheets. The first has the job's own numbers and the openings.
+  claim if succeeds { result.checked_openings.size == job.effects.size }
+  claim if succeeds { given.holds(job, result.checked_openings) }
+  claim if succeeds { rounding.is_in_whole_clicks(checked, given) }
+  claim if succeeds { reach.is_within_limits(checked) }
   claim if succeeds {
-    exact.sheet_of(job, result.openings).holds(job, result.openings)
+    is_true_verdict(result.improvable_keys, checked, job.limits.has_any())
   }
 
-  // The one that's checked is the same, except that with a click its limits are whole clicks.
+  claim if succeeds { are_the_strips_out_of_reach(result.out_of_reach, checked) }
+
+  // The operator is told to set the checked openings or, with a click, the nearest clicks to them.
+  // That's within the limits as they were given. Every strip is there, in order, with what it needs
+  // and what that setting leaves on it.
   claim if succeeds {
-    rounding.is_in_whole_clicks(
-      checked_sheet(job, result.openings),
-      exact.sheet_of(job, result.openings),
-    )
-  }
-
-  claim if succeeds and result.is_optimal() and not job.limits.has_any() {
-    optimality.is_optimal(checked_sheet(job, result.openings))
-  }
-
-  claim if succeeds { reach.is_within_limits(checked_sheet(job, result.openings)) }
-
-  claim if succeeds and result.is_optimal() and job.limits.has_any() {
-    run_optimality.is_optimal(checked_sheet(job, result.openings))
-  }
-
-  claim if succeeds {
-    are_the_strips_out_of_reach(result.out_of_reach, checked_sheet(job, result.openings))
-  }
-
-  // Without limits, the keys that are named as being at fault are exactly those that are.
-  claim if succeeds and not job.limits.has_any() {
-    are_the_keys_at_fault(result.improvable_keys, checked_sheet(job, result.openings))
-  }
-
-  // With limits, they're a run that some move would improve.
-  claim if succeeds and not result.is_optimal() and job.limits.has_any() {
-    is_a_run_at_fault(result.improvable_keys, checked_sheet(job, result.openings))
-  }
-
-  // A job with a click gets the nearest clicks to the openings that were checked.
-  claim if succeeds { (result.dials is none) == (job.click is none) }
-  claim if succeeds and result.dials is some(rounded) {
-    are_the_clicks_to_dial(rounded.clicks, exact.sheet_of(job, result.openings))
-  }
-
-  // What the operator is told to set is within the limits as they were given.
-  claim if succeeds {
-    reach.is_within_limits(as_set(exact.sheet_of(job, result.openings), result.dials))
-  }
-
-  // Every strip is there, in order, with what it needs and what the operator's settings leave on
-  // it.
-  claim if succeeds {
-    result.strips.size == job.coverage.size
-      and are_true_strips(
-        result.strips,
-        job,
-        as_set(checked_sheet(job, result.openings), result.dials),
-      )
+    dial.nearest_setting(checked) returns setting
+      and rounding.is_dialed(setting.sheet, result.clicks, checked)
+      and are_the_openings(result.openings, setting.sheet)
+      and reach.is_within_limits(Sheet { ..setting.sheet, max: given.max, step: given.step })
+      and result.strips.size == job.coverage.size
+      and are_true_strips(result.strips, job, setting.sheet)
   }
 
   limits = solver_limits.of(job)
-  openings = if limits.has_any() { limited.solve(Job { ..job, limits }) } else { solver.solve(job) }
-  sheet = checked_sheet(job, openings)
+  proposed = if limits.has_any() { limited.solve(Job { ..job, limits }) } else { solver.solve(job) }
+
+  // The check works out the whole clicks for itself, since a float can't always hold them.
+  sheet = dial.in_whole_clicks(exact.sheet_of(job, proposed))
   if not reach_check.is_within_limits(sheet) { panic("the solver keeps within the limits") }
 
-  improvable_keys = if job.limits.has_any() {
-    keys_of_improvable_run(sheet)
-  } else {
-    check.improvable_keys(sheet)
-  }
-
+  improvable_keys = keys_at_fault(sheet, job.limits.has_any())
   out_of_reach = reach_check.strips_out_of_reach(sheet)
-  dials = if sheet.click is some(click) { some(dials_for(sheet, click)) } else { none }
-  strips = strips_of(job, as_set(sheet, dials))
-  Answer { fitted_limits: limits, openings, dials, strips, improvable_keys, out_of_reach }
+  setting = dial.nearest_setting(sheet)
+  Answer {
+    fitted_limits: limits,
+    checked_openings: proposed,
+    improvable_keys,
+    out_of_reach,
+    openings: openings_of(setting.sheet),
+    clicks: setting.clicks,
+    strips: strips_of(job, setting.sheet),
+  }
 }
 
-// The check works out the whole clicks for itself, since a float can't always hold them.
-fn checked_sheet(job: Job, openings: [Amount]) -> Sheet {
-  dial.in_whole_clicks(exact.sheet_of(job, openings))
+fn keys_at_fault(sheet: Sheet, has_limits: Bool) -> List<Size> {
+  proved require reach.is_within_limits(sheet)
+  claim is_true_verdict(result, sheet, has_limits)
+
+  if not has_limits { return check.improvable_keys(sheet) }
+
+  run = run_check.improvable_run(sheet) else return []
+  List.filled_by(run.end - run.first, at => run.first + at)
 }
 
-fn dials_for(sheet: Sheet, click: Integer) -> Dials {
-  proved require rounding.has_whole_limits(sheet, click.value()), reach.is_within_limits(sheet)
-  claim if succeeds {
-    rounding.is_allowed(sheet, click.value(), result.clicks)
-      and rounding.is_nearest(sheet, click.value(), result.clicks)
-  }
+fn openings_of(sheet: Sheet) -> List<BigDecimal> {
+  claim if succeeds { are_the_openings(result, sheet) }
 
-  clicks = dial.clicks_for(sheet, click)
-  var openings = List<Amount>()
-  for count in clicks {
-    openings.push(sheet.opening_as_float(click.mul_int(count)) else fail Overflow {})
-  }
+  openings = sheet.openings.map(digits => BigDecimal { digits, exponent: -sheet.places })
 
-  Dials { clicks, openings }
-}
-
-// Returns the sheet with the openings that the operator will set.
-fn as_set(take sheet: Sheet, dials: Dials?) -> Sheet {
-  claim if dials is some(rounded)
-      and old sheet.click is some(click)
-      and click.value() > 0
-      and rounding.is_allowed(old sheet, click.value(), rounded.clicks) {
-    reach.is_within_limits(result)
-  }
-
-  if dials is some(rounded) { sheet.dialed(rounded.clicks) } else { sheet }
+  // Rounding up to a click can take an opening past the largest float.
+  if not openings.all(opening => opening.fits_in_a_float()) { fail Overflow {} }
+  openings
 }
 
 fn strips_of(job: Job, sheet: Sheet) -> List<Strip> {
@@ -168,20 +125,16 @@ fn strips_of(job: Job, sheet: Sheet) -> List<Strip> {
   strips
 }
 
-fn keys_of_improvable_run(sheet: Sheet) -> List<Size> {
-  proved require reach.is_within_limits(sheet)
-  claim if result.is_empty() {
+// If no key is named, the openings are optimal. Without limits, the keys that are named are
+// exactly those at fault. With limits, they're a run that some move would improve.
+spec fn is_true_verdict(keys: [Size], sheet: Sheet, has_limits: Bool) -> Bool {
+  if not has_limits {
+    are_the_keys_at_fault(keys, sheet) and if keys.is_empty() { optimality.is_optimal(sheet) }
+  } else if keys.is_empty() {
     run_optimality.is_optimal(sheet)
   } else {
-    is_a_run_at_fault(result, sheet)
+    is_a_run_at_fault(keys, sheet)
   }
-
-  run = run_check.improvable_run(sheet) else return []
-  List.filled_by(run.end - run.first, at => run.first + at)
-}
-
-spec fn are_the_clicks_to_dial(clicks: [Int], sheet: Sheet) -> Bool {
-  sheet.click is some(click) and rounding.is_nearest(sheet, click.value(), clicks)
 }
 
 spec fn are_the_keys_at_fault(keys: [Size], sheet: Sheet) -> Bool {
@@ -202,6 +155,12 @@ spec fn are_the_strips_out_of_reach(strips: [Size], sheet: Sheet) -> Bool {
     and every strip in 0..sheet.coverage.size {
       strips.has(strip) == reach.is_out_of_reach(sheet, strip)
     }
+}
+
+spec fn are_the_openings(openings: [BigDecimal], sheet: Sheet) -> Bool {
+  openings.size == sheet.openings.size and every key, opening in openings {
+    opening.digits.value() == sheet.openings[key].value() and opening.exponent == -sheet.places
+  }
 }
 
 // Whether these are the sheet's first strips, with their exact ink and error each rounded once.

@@ -25,7 +25,7 @@ test "a small job passes the check, with the errors that its openings leave" (
 
   var total = 0.0
   for strip in answer.strips { total += strip.error * strip.error }
-  expect (total - squared_error(job, answer.openings)).abs() <= 1e-9
+  expect (total - squared_error(job, answer.checked_openings)).abs() <= 1e-9
 }
 
 test "a press passes the check, however wide its smear" {
@@ -51,8 +51,8 @@ test "an opening that's too small for a float isn't called optimal" {
 expect fit(job_of([[2.0], [1.0]], [1.7e308, 1.7e308])) fails Overflow {}
 
 test "a key whose opening wouldn't fit in a float gives way to a twin whose opening does" {
-  expect fit(job_of([[1e-310, 1.0]], [50.0])).openings == [0.0, 50.0]
-  expect fit(job_of([[1e300, 1.0]], [1e-300])).openings == [0.0, 1e-300]
+  expect fit(job_of([[1e-310, 1.0]], [50.0])).checked_openings == [0.0, 50.0]
+  expect fit(job_of([[1e300, 1.0]], [1e-300])).checked_openings == [0.0, 1e-300]
 }
 
 test "one more key, however weak or strong, doesn't cost a job its answer if the others cover it" (
@@ -130,17 +130,23 @@ test "a click rounds the answer for the limits' whole clicks, and the strips are
   (job, click) = (Job { ..small_job(seed, strips, keys), limits }, small_click(limits))
   plain = fit(Job { ..job, limits: samples.whole_limits(limits, click) })
   rounded = fit(Job { ..job, click })
-  expect plain.dials is none
-  expect rounded.openings == plain.openings and rounded.out_of_reach == plain.out_of_reach
+  expect plain.clicks is none
+  expect plain.openings.map(opening => opening.to_float()) == plain.checked_openings
+  expect rounded.checked_openings == plain.checked_openings
+    and rounded.out_of_reach == plain.out_of_reach
   expect rounded.is_optimal()
 
   // These clicks are exact as floats, and so is all that follows from them.
-  dials = rounded.dials else panic("a job with a click has dials")
-  expect dials.openings == dials.clicks.map(count => F64(count) * click)
-  expect samples.are_within(limits, dials.openings)
-  for key, opening in dials.openings { expect (opening - plain.openings[key]).abs() <= click / 2.0 }
+  clicks = rounded.clicks else panic("a job with a click has clicks")
+  openings = rounded.openings.map(opening => opening.to_float())
+  expect openings == clicks.map(count => F64(count) * click)
+  expect samples.are_within(limits, openings)
+  for key, opening in openings {
+    expect (opening - plain.checked_openings[key]).abs() <= click / 2.0
+  }
+
   for at, strip in rounded.strips {
-    ink = math.dot(job.effects.map(effect => effect[at]), dials.openings)
+    ink = math.dot(job.effects.map(effect => effect[at]), openings)
     expect strip
       == Strip { needed: job.coverage[at], delivered: ink, error: ink - job.coverage[at] }
   }

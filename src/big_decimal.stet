@@ -22,6 +22,35 @@ pub fn BigDecimal.plus(self, number: F64) -> BigDecimal {
   BigDecimal { digits: @digits_at(exponent).add(other.digits_at(exponent)), exponent }
 }
 
+pub fn BigDecimal.fits_in_a_float(self) -> Bool { @nearest_float() is not none }
+
 pub fn BigDecimal.to_float(self) -> F64 {
-  "{@digits}e{@exponent}".to_float() else panic("it's no more than an opening or a limit")
+  @nearest_float() else panic("it's no more than an opening or a limit")
+}
+
+fn BigDecimal.nearest_float(self) -> F64? { "{@digits}e{@exponent}".to_float() }
+
+// Writes it in the form that a float prints in, but with all of its digits.
+pub fn BigDecimal.full_text(self) -> Text {
+  require @digits.sign() >= 0
+
+  if @digits.is_zero() { return "0" }
+
+  written = "{@digits}"
+  (digits, point) = (written.trim_end_chars("0"), written.size + @exponent)
+  if point <= -6 or point > 21 {
+    "{with_point(digits, 1)}e{if point > 0 { "+" } else { "" }}{point - 1}"
+  } else if point <= 0 {
+    "0.{"0".repeat(-point)}{digits}"
+  } else {
+    with_point(digits, point)
+  }
+}
+
+fn with_point(digits: Str, point: Size) -> Text {
+  if point < digits.size {
+    "{digits[..point]}.{digits[point..]}"
+  } else {
+    digits.pad_end(point, '0')
+  }
 }

@@ -4,8 +4,7 @@ import ./samples { Few, are_within }
 
 fn clicks_at(openings: [Amount], click: Limit, limits: Limits = Limits {}) -> List<Clicks> {
   job = Job { coverage: [], effects: openings.map(_ => List<Amount>()), limits, click }
-  sheet = exact.sheet_of(job, openings)
-  clicks_for(sheet, sheet.click else panic("the job has a click"))
+  nearest_setting(exact.sheet_of(job, openings)).clicks else panic("the job has a click")
 }
 
 test "an opening goes to its nearest click, by its printed digits" {

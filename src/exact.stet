@@ -1,7 +1,7 @@
 // Turns a job and its openings into whole numbers, so that the check has no rounding or overflow.
 // A float stands for the shortest decimal that prints it, so 0.1 is exactly a tenth.
 import big { Integer }
-import ./job { Amount, Clicks, Job, Limit, Limits }
+import ./job { Amount, Job, Limit, Limits }
 
 // Effects, openings, limits and the click are counted in units of 10^-places. Coverage, like any
 // other amount of ink, is counted in units of an effect times an opening, 10^-2*places.
@@ -72,22 +72,6 @@ pub fn sheet_of(job: Job, openings: [Amount]) -> Sheet {
     click: job.click.map(click => in_units(click, places)),
   }
 }
-
-// Returns the sheet with each key opened by its number of clicks.
-pub fn Sheet.dialed(take self, clicks: [Clicks]) -> Sheet {
-  require clicks.size == @openings.size
-  claim result.openings.size == clicks.size
-  claim old @click is some(size)
-    and every key, count in clicks { result.openings[key].value() == count * size.value() }
-  claim identical(result, Sheet { ..old self, openings: result.openings })
-
-  click = @click else panic("only a job with a click is dialed")
-  @openings = clicks.map(count => click.mul_int(count))
-  self
-}
-
-// Returns the float that's nearest to an opening, or none if it's too large for one.
-pub fn Sheet.opening_as_float(self, opening: Integer) -> F64? { "{opening}e-{@places}".to_float() }
 
 // Returns the float that's nearest to an amount of ink, or none if it's too large for one.
 pub fn Sheet.ink_as_float(self, ink: Integer) -> F64? {

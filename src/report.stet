@@ -2,7 +2,8 @@
 import printf
 import unicode
 import ./answer { Answer }
-import ./job { Amount, Clicks, Job, Limit, Limits }
+import ./big_decimal { BigDecimal }
+import ./job { Amount, Job, Limits }
 
 // `full` prints the very numbers that were checked or, with a click, that the strips are about.
 pub type Precision = rounded | full
@@ -37,14 +38,14 @@ fn verdict(answer: Answer) -> Text {
   claim result.starts_with(
     if not answer.improvable_keys.is_empty() {
       "NOT OPTIMAL:"
-    } else if answer.dials is none {
+    } else if answer.clicks is none {
       "Optimal:"
     } else {
       "Rounded to whole clicks,"
     }
   )
 
-  if answer.is_optimal() and answer.dials is not none {
+  if answer.is_optimal() and answer.clicks is not none {
     "Rounded to whole clicks, from openings that the check found optimal.\n"
   } else if answer.is_optimal() and answer.fitted_limits.has_any() {
     "Optimal: within the limits, moving a key or a run of neighboring keys either way can't reduce the error.\n"
@@ -57,20 +58,14 @@ fn verdict(answer: Answer) -> Text {
 
 fn key_table(job: Job, answer: Answer, alike_groups: [List<Size>], precision: Precision) -> Text {
   var heading: List<Text> = ["Key", "Opening"]
-  if answer.dials is not none { heading.push("Clicks") }
+  if answer.clicks is not none { heading.push("Clicks") }
 
   var rows: List<List<Text>> = [heading]
-  openings = answer.dials?.openings else answer.openings
-  for key, opening in openings {
+  floats: List<Amount> = answer.openings.map(opening => opening.to_float())
+  for key, opening in answer.openings {
     var row: List<Text> = ["{key + 1}", opening_text(opening, precision)]
-    if answer.dials is some(dials) and job.click is some(click) {
-      if precision is :full { row[1] = exact_opening_text(dials.clicks[key], click) }
-      row.push("{dials.clicks[key]}")
-    }
-
-    row.push(
-      notes_on(key, job.effects[key], openings, answer.fitted_limits, alike_groups).join(", ")
-    )
+    if answer.clicks is some(clicks) { row.push("{clicks[key]}") }
+    row.push(notes_on(key, job.effects[key], floats, answer.fitted_limits, alike_groups).join(", "))
     rows.push(row)
   }
 
@@ -108,34 +103,14 @@ fn is_at_step_limit(limits: Limits, openings: [Amount], key: Size) -> Bool {
   })
 }
 
-// Each opening keeps its own significant digits, since a strong key's small opening still matters.
-fn opening_text(opening: F64, precision: Precision) -> Text {
-  if opening == 0.0 { "0" } else { number_text(opening, opening, precision) }
-}
+fn opening_text(opening: BigDecimal, precision: Precision) -> Text {
+  // Whole clicks can have more digits than a float. If those were cut, two keys that are just a
+  // step apart could print as further apart than that.
+  if precision is :full { return opening.full_text() }
 
-// Writes the product in a float's form, but with all of its digits. If they were cut to a float's,
-// two keys that are just a step apart could print as further apart than that.
-fn exact_opening_text(clicks: Clicks, click: Limit) -> Text {
-  if clicks == 0 { return "0" }
-
-  (click_digits, exponent) = click.decimal_digits() else panic("a click is finite")
-  product = "{i128(click_digits) * clicks}"
-  (digits, point) = (product.trim_end_chars("0"), product.size + exponent)
-  if point <= -6 or point > 21 {
-    "{with_point(digits, 1)}e{if point > 0 { "+" } else { "" }}{point - 1}"
-  } else if point <= 0 {
-    "0.{"0".repeat(-point)}{digits}"
-  } else {
-    with_point(digits, point)
-  }
-}
-
-fn with_point(digits: Str, point: Size) -> Text {
-  if point < digits.size {
-    "{digits[..point]}.{digits[point..]}"
-  } else {
-    digits.pad_end(point, '0')
-  }
+  // Each opening keeps its own significant digits, since a strong key's small one still matters.
+  number = opening.to_float()
+  number_text(number, number, precision)
 }
 
 fn strip_table(answer: Answer, precision: Precision) -> Text {
@@ -192,9 +167,9 @@ fn names_of(noun: Str, places: [Size]) -> Text {
 expect number_text(-1e-14, 80.0, :rounded) == "0.0000"
 expect number_text(-1e-14, 80.0, :full) == "-1e-14"
 expect number_text(-0.25, 100.0, :rounded) == "-0.250"
-expect opening_text(0.00012345678, :rounded) == "0.000123457"
-expect opening_text(2e-9, :rounded) == "2.00000e-09"
-expect opening_text(123456789.0, :rounded) == "1.23457e+08"
+expect opening_text(BigDecimal.of(0.00012345678), :rounded) == "0.000123457"
+expect opening_text(BigDecimal.of(2e-9), :rounded) == "2.00000e-09"
+expect opening_text(BigDecimal.of(123456789.0), :rounded) == "1.23457e+08"
 expect key_names([0, 1, 4]) == "keys 1, 2 and 5"
 expect key_names([1, 2, 3, 4]) == "keys 2 to 5"
 expect key_names([1, 2, 3, 5]) == "keys 2, 3, 4 and 6"

@@ -2,6 +2,7 @@
 import sim
 import ./alike
 import ./answer { fit }
+import ./job { Limit }
 import ./samples { Few, job_of, scaled, small_click, small_job, small_limits }
 
 // The words of each row of a table, without its heading.
@@ -9,7 +10,7 @@ fn rows_of(report: Str, table_at: Size) -> List<List<Str>> {
   report.split_text("\n\n").list()[table_at].lines()[1..].map(line => line.words().list())
 }
 
-fn number_in(word: Str) -> F64 { word.to_float() else panic("a cell holds a number") }
+pub fn number_in(word: Str) -> F64 { word.to_float() else panic("a cell holds a number") }
 
 // These units reach each way of writing a number, for the openings and for the ink.
 fn in_each_unit(job: Job) -> Job {
@@ -46,7 +47,7 @@ test "each key's row reads back as its opening and notes" (seed: u32, strips: Fe
   rows = rows_of(report, 0)
   expect rows.size == keys
 
-  for key, opening in fitted.openings {
+  for key, opening in fitted.checked_openings {
     expect rows[key][0] == "{key + 1}"
     expect shows(rows[key][1], opening, opening, precision) and not rows[key][1].starts_with("-")
 
@@ -117,23 +118,6 @@ test "an answer that fails the check still lists the strips that are out of reac
   expect render(job, fit(job), [], :rounded).ends_with(ending)
 }
 
-test "a number of clicks is written as a float is, with any more digits that it has" {
-  expect exact_opening_text(3, 0.1) == "0.3"
-  expect exact_opening_text(0, 0.1) == "0"
-  expect exact_opening_text(400_000, 0.0001) == "40"
-  expect exact_opening_text(7, 0.3333333333333333) == "2.3333333333333331"
-  expect exact_opening_text(999_999, 1.2345678901234567e-30) == "1.2345666555555665765433e-24"
-
-  (clicks, digits, exponent) = (each(1, 4, 1_000_000), each(1, 25, 123), each(-20..25))
-  expect exact_opening_text(clicks, number_in("{digits}e{exponent}"))
-    == "{number_in("{clicks * digits}e{exponent}")}"
-}
-
-test "one click is written just as its size is" (bits: u64) {
-  click = Limit.of(F64.from_bits(bits).abs()) else return
-  expect exact_opening_text(1, click) == "{click}"
-}
-
 test "with a click, each key's row has its clicks, and notes on its rounded opening" (
   seed: u32,
   strips: Few,
@@ -144,13 +128,13 @@ test "with a click, each key's row has its clicks, and notes on its rounded open
   job = Job { ..small_job(seed, strips, keys), limits, click }
   fitted = fit(job)
   rows = rows_of(render(job, fitted, [], precision), 0)
-  dials = fitted.dials else panic("a job with a click has dials")
+  clicks = fitted.clicks else panic("a job with a click has clicks")
   expect rows.size == keys
 
   openings = rows.map(row => number_in(row[2]) * click)
   whole = samples.whole_limits(limits, click)
   for key, opening in openings {
-    expect number_in(rows[key][1]) == opening and rows[key][2] == "{dials.clicks[key]}"
+    expect number_in(rows[key][1]) == opening and rows[key][2] == "{clicks[key]}"
 
     notes = rows[key][3..].join(" ")
     neighbors = openings[max(key - 1, 0)..min(key + 2, keys)]
