@@ -4,10 +4,9 @@
 // which moves as one. A block can be held, with one of its keys shut or at the maximum. The free
 // blocks are solved for, and one that meets a limit on the way is tied or held there. Then the tie
 // or hold that costs most is released, until none costs anything.
-import math
 import ./blade
+import ./block_fit { BlockFit }
 import ./job { Amount, Job, Limits, Run }
-import ./linear
 import ./solver { Overflow, least_gain, least_level, max_rounds_per_key }
 import ./wide { Wide }
 
@@ -54,50 +53,27 @@ table Tie | steps: F64 {
   below   | -1.0
 }
 
-// An amount of ink on each strip, as `entries * 2^exponent`. Keys of any strengths can then be
-// added up, with no overflow.
-data Ink { entries: List<F64>, exponent: Int }
-
-fn Ink.of(amounts: [Amount]) -> Ink {
-  exponent = Wide(amounts.max() else 0.0).exponent
-  Ink { entries: amounts.map(amount => amount.ldexp(-exponent)), exponent }
-}
-
 // A key's opening is its block's `base`, plus a whole number of steps. The two are kept apart so
 // that rounding doesn't lose a base that's far smaller than a step.
 data Key {
-  effect: Ink,
-  length: F64,  // The length of the effect's entries.
+  strength: Int,  // The exponent of its ink.
   base: F64 = 0.0,
   steps: F64 = 0.0,
   tie: Tie = :loose,
   hold: Hold? = :shut,
 }
 
-data FreeBlock { run: Run, effect: Ink }
-
 // A change to a key's hold, or to its tie with its left neighbor.
 type Change = hold(key: Size, hold: Hold?) | tie(key: Size, tie: Tie)
 
-// As in the solver without limits, all of the ink is reflected together, so that the effects in
-// `free` form an upper triangle.
-type Search {
-  limits: Limits,
-  keys: List<Key>,
-  need: Ink,
-  need_length: F64,
-  free: List<FreeBlock> = [],
-}
+type Search { limits: Limits, keys: List<Key>, fit: BlockFit }
 
 fn Search.new(job: Job) -> Search {
-  keys = job.effects.map(amounts => {
-    effect = Ink.of(amounts)
-    Key { length: linear.length(effect.entries), effect }
-  })
-
-  need = Ink.of(job.coverage)
-  Search { limits: job.limits, keys, need_length: linear.length(need.entries), need }
+  fit = BlockFit(job)
+  Search { limits: job.limits, keys: fit.keys.map(key => Key { strength: key.exponent }), fit }
 }
+
+fn Search.openings(self) -> List<F64> { @keys.map(key => @opening(key)) }
 
 fn Search.run(edit self) {
   for _ in 0..max_rounds_per_key * @keys.size {
@@ -114,13 +90,13 @@ fn Search.run(edit self) {
 // Returns the openings, with none for each key that has next to no ink and no use for more.
 fn Search.proposal(self) -> List<Amount?> {
   var openings = List<Amount?>()
-  gains = @gains()
+  gains = @fit.gains(@openings())
   for at, key in @keys {
-    wants_more = gains[at] > least_gain * key.length * @need_length
+    wants_more = gains[at] > least_gain * @fit.keys[at].length * @fit.need.length
     opening = Amount.of(max(@opening(key), 0.0)) else fail Overflow {}
     if wants_more and opening == F64.max_value() and @limits.max is none { fail Overflow {} }
 
-    has_ink = @level(key) * key.length >= least_level * @need_length
+    has_ink = @fit.level(at, @opening(key)) * @fit.keys[at].length >= least_level * @fit.need.length
     openings.push(if has_ink or wants_more { opening } else { none })
   }
 
@@ -129,46 +105,27 @@ fn Search.proposal(self) -> List<Amount?> {
 
 fn Search.opening(self, key: Key) -> F64 { key.steps.mul_add(@limits.step else 0.0, key.base) }
 
-// Returns what the entries of the key's effect are multiplied by, on the scale of the need's.
-fn Search.level(self, key: Key) -> F64 { @opening(key).ldexp(key.effect.exponent - @need.exponent) }
-
-// Returns the ink that's still needed, in rows `from..end`.
-fn Search.shortfall(self, from: Size, end: Size) -> List<F64> {
-  var shortfall = copy @need.entries[from..end]
-  for key in @keys {
-    if @opening(key) == 0.0 { continue }
-    linear.subtract_multiple(edit shortfall, @level(key), key.effect.entries[from..end])
-  }
-
-  shortfall
-}
-
-// Returns how fast opening each key would reduce the error. The free blocks fit the triangle's rows
-// exactly, so all of the error is in the rows below it.
-fn Search.gains(self) -> List<F64> {
-  shortfall = @shortfall(@free.size, @need.entries.size)
-  @keys.map(key => math.dot(key.effect.entries[@free.size..], shortfall))
-}
-
 // Returns the tie or hold whose release would reduce the error fastest, if any would.
 fn Search.most_helpful_release(self) -> Change? {
-  gains = @gains()
+  gains = @fit.gains(@openings())
   var options = List<(Change, Bool, F64)>(), first: Size = 0
   while first < @keys.size {
     block = @block_at(first)
     for (release, run, way) in @releases(block) {
-      exponent = @keys[@strongest(run)].effect.exponent
+      exponent = @keys[@strongest(run)].strength
       var gain = 0.0, length = 0.0
       for at in run.first..run.end {
-        weight = 1.0.ldexp(@keys[at].effect.exponent - exponent)
+        weight = 1.0.ldexp(@keys[at].strength - exponent)
         gain += way * weight * gains[at]
-        length += weight * @keys[at].length
+        length += weight * @fit.keys[at].length
       }
 
       // A run whose opening would be too small for a float waits, in case the others can do as
       // well.
-      fits = 1.0.ldexp(@need.exponent - exponent) >= F64.smallest_normal()
-      if gain > least_gain * length * @need_length { options.push((release, fits, gain / length)) }
+      fits = 1.0.ldexp(@fit.need.exponent - exponent) >= F64.smallest_normal()
+      if gain > least_gain * length * @fit.need.length {
+        options.push((release, fits, gain / length))
+      }
     }
 
     first = block.end
@@ -206,13 +163,13 @@ fn Search.releases(self, block: Run) -> List<(Change, Run, F64)> {
 // some single release would help too. But that may also move a far stronger key, whose rounding
 // hides the gain.
 fn Search.trapped_run(self) -> Run? {
-  gains = @gains()
+  gains = @fit.gains(@openings())
   for first in 0..@keys.size {
     var gain = Wide(0.0), length = Wide(0.0), hold: Hold? = none
     for at in first..@block_at(first).end {
       key = @keys[at]
-      gain = gain.plus(Wide(gains[at], key.effect.exponent))
-      length = length.plus(Wide(key.length, key.effect.exponent))
+      gain = gain.plus(Wide(gains[at], key.strength))
+      length = length.plus(Wide(@fit.keys[at].length, key.strength))
       hold = hold else key.hold
       if length.fraction == 0.0 { continue }
 
@@ -221,7 +178,7 @@ fn Search.trapped_run(self) -> Run? {
       is_blocked = way * @keys[first].tie.steps > 0.0
         or (@keys.get(at + 1) is some(next) and way * next.tie.steps < 0.0)
         or (hold is some(held) and not held.opens_toward(way))
-      if rate.abs() > least_gain * @need_length and not is_blocked {
+      if rate.abs() > least_gain * @fit.need.length and not is_blocked {
         return Run { first, end: at + 1 }
       }
     }
@@ -234,7 +191,7 @@ fn Search.trapped_run(self) -> Run? {
 // be too alike to be solved for apart.
 fn Search.cut_out(edit self, run: Run) {
   block = @block_at(run.first)
-  @remove_block(run.first)
+  @fit.remove(run.first)
   for edit key in @keys[run.first..run.end] { key.hold = none }
   @keys[run.first].tie = :loose
   if run.end < block.end { @keys[run.end].tie = :loose }
@@ -252,7 +209,7 @@ fn Search.cut_out(edit self, run: Run) {
 // hold, and the blocks that are left are solved for again.
 fn Search.settle(edit self) {
   loop {
-    moves = @best_moves()
+    moves = @fit.best_moves(@openings())
     stop = @first_stop(moves)
     @move(moves, stop?.share else Wide(1.0))
     @apply(stop?.change else return)
@@ -272,25 +229,12 @@ fn Search.first_stop(edit self, moves: [Wide]) -> Stop? {
     rivals = stops.count(stop => stop.share.over(first.share).to_float() < 1.0 + close_call)
     if rivals == 1 { return first }
     @move(moves, first.share.times(Wide(1.0 - close_call)))
-    for run in @free.map(block => block.run) { @align(run) }
+    for run in @fit.free_blocks() { @align(run) }
   }
 }
 
 fn Search.move(edit self, moves: [Wide], share: Wide) {
   for at, edit key in @keys { key.base += moves[at].times(share).to_float() }
-}
-
-// Returns how far each key is from the free blocks' least-squares fit.
-fn Search.best_moves(self) -> List<Wide> {
-  var moves = List.filled(@keys.size, Wide(0.0)), rest = @shortfall(0, @free.size)
-  for at, block in reverse @free {
-    level = rest[at] / block.effect.entries[at]
-    linear.subtract_multiple(edit rest[..at], level, block.effect.entries[..at])
-    move = Wide(level, @need.exponent - block.effect.exponent)
-    for key in block.run.first..block.run.end { moves[key] = move }
-  }
-
-  moves
 }
 
 // A limit that's met after a share of the moves.
@@ -329,13 +273,13 @@ fn Search.ceiling(self) -> F64 { @limits.max else F64.max_value() }
 fn Search.apply(edit self, change: Change) {
   match change {
     :hold(at, hold) => {
-      @remove_block(at)
+      @fit.remove(at)
       @keys[at].hold = hold
       @add_block(at)
     }
     :tie(at, tie) => {
-      @remove_block(at - 1)
-      @remove_block(at)
+      @fit.remove(at - 1)
+      @fit.remove(at)
       @keys[at].tie = tie
       if tie == :loose { @add_block(at - 1) }
       @add_block(at)
@@ -343,39 +287,12 @@ fn Search.apply(edit self, change: Change) {
   }
 }
 
-// Lines up the key's block and, if it's free, adds it to the triangle.
+// Lines up the key's block and, if it's free, adds it to the fit.
 fn Search.add_block(edit self, key: Size) {
-  run = @block_at(key)
-  @align(run)
-  anchor = @anchor(run)
-  if @keys[anchor].hold is not none { return }
-
-  exponent = @keys[anchor].effect.exponent
-  var entries = List.filled(@need.entries.size, 0.0)
-  for each in @keys[run.first..run.end] {
-    weight = 1.0.ldexp(each.effect.exponent - exponent)
-    linear.subtract_multiple(edit entries, -weight, each.effect.entries)
-  }
-
-  @free.push(FreeBlock { run, effect: Ink { entries, exponent } })
-  @clear_below(@free.size - 1, end: @need.entries.size)
-}
-
-// Takes the key's block out of the triangle, if it's there.
-fn Search.remove_block(edit self, key: Size) {
-  position = @free.find_where(block => block.run.first <= key < block.run.end) else return
-  _ = @free.remove(position)
-
-  // Each later block has moved left, so it has one entry below the diagonal.
-  for at in position..@free.size { @clear_below(at, end: at + 2) }
-}
-
-fn Search.clear_below(edit self, position: Size, end: Size) {
-  reflection = linear.Reflection.clearing(@free[position].effect.entries, position, end)
-  for edit key in @keys { reflection.apply(edit key.effect.entries) }
-  for edit block in @free[position + 1..] { reflection.apply(edit block.effect.entries) }
-  reflection.apply(edit @need.entries)
-  reflection.make_exact(edit @free[position].effect.entries)
+  block = @block_at(key)
+  @align(block)
+  anchor = @anchor(block)
+  if @keys[anchor].hold is none { @fit.add(block, strongest: anchor) }
 }
 
 // Gives a block's keys one base, and counts their steps, so that its anchor stays where it is.
@@ -410,7 +327,7 @@ fn Search.anchor(self, block: Run) -> Size {
 }
 
 fn Search.strongest(self, run: Run) -> Size {
-  at = @keys[run.first..run.end].find_max_by(key => key.effect.exponent)
+  at = @keys[run.first..run.end].find_max_by(key => key.strength)
   run.first + (at else panic("a run has a key"))
 }
 
