@@ -1,12 +1,12 @@
 // The active-set method again, for a job with limits.
 //
-// Two neighbors that are a whole step apart can be tied, and a stretch of tied keys is a block,
-// which moves as one. A block can be held, with one of its keys shut or at the maximum. The free
-// blocks are solved for, and one that meets a limit on the way is tied or held there. Then the tie
-// or hold that costs most is released, until none costs anything.
+// Keys move in blocks, as blocks.stet describes. The free blocks are solved for, and one that meets
+// a limit on the way is tied or held there. Then the tie or hold that costs most is released, until
+// none costs anything.
 import ./blade
 import ./block_fit { BlockFit }
-import ./job { Amount, Job, Limits, Run }
+import ./blocks { Blocks, Change, Hold }
+import ./job { Amount, Job, Run }
 import ./solver { Overflow, least_gain, least_level, max_rounds_per_key }
 import ./wide { Wide }
 
@@ -26,57 +26,20 @@ fn unlimited_answer(job: Job) -> List<Amount>? {
   solver.solve(job) catch _ { return none }
 }
 
-// A float counts this many steps exactly, with room to spare.
-const most_steps = 1e12
-
 // Two limits are too close to tell apart if their distances differ by less than this share. Each
 // new look gains that many digits, and this many looks cover the range of a float.
 const close_call = 1e-12
 const most_looks = 54
 
-// A block that's held in place is at no limit, and only waits until it has a reason to move.
-type Hold = shut | at_max | in_place
-
-// Whether releasing the hold lets its block move up, for a `way` of 1, or down, for -1.
-fn Hold.opens_toward(self, way: F64) -> Bool {
-  match self {
-    :shut => way > 0.0
-    :at_max => way < 0.0
-    :in_place => true
-  }
-}
-
-// How a key stands to its left neighbor, and how many steps above it that is.
-table Tie | steps: F64 {
-  loose   | 0.0
-  above   | 1.0
-  below   | -1.0
-}
-
-// A key's opening is its block's `base`, plus a whole number of steps. The two are kept apart so
-// that rounding doesn't lose a base that's far smaller than a step.
-data Key {
-  strength: Int,  // The exponent of its ink.
-  base: F64 = 0.0,
-  steps: F64 = 0.0,
-  tie: Tie = :loose,
-  hold: Hold? = :shut,
-}
-
-// A change to a key's hold, or to its tie with its left neighbor.
-type Change = hold(key: Size, hold: Hold?) | tie(key: Size, tie: Tie)
-
-type Search { limits: Limits, keys: List<Key>, fit: BlockFit }
+type Search { blocks: Blocks, fit: BlockFit }
 
 fn Search.new(job: Job) -> Search {
   fit = BlockFit(job)
-  Search { limits: job.limits, keys: fit.keys.map(key => Key { strength: key.exponent }), fit }
+  Search { blocks: Blocks(job.limits, fit.keys.map(key => key.exponent)), fit }
 }
 
-fn Search.openings(self) -> List<F64> { @keys.map(key => @opening(key)) }
-
 fn Search.run(edit self) {
-  for _ in 0..max_rounds_per_key * @keys.size {
+  for _ in 0..max_rounds_per_key * @blocks.keys.size {
     if @most_helpful_release() is some(release) {
       @apply(release)
     } else {
@@ -90,32 +53,31 @@ fn Search.run(edit self) {
 // Returns the openings, with none for each key that has next to no ink and no use for more.
 fn Search.proposal(self) -> List<Amount?> {
   var openings = List<Amount?>()
-  gains = @fit.gains(@openings())
-  for at, key in @keys {
+  gains = @fit.gains(@blocks.openings())
+  for at, key in @blocks.keys {
     wants_more = gains[at] > least_gain * @fit.keys[at].length * @fit.need.length
-    opening = Amount.of(max(@opening(key), 0.0)) else fail Overflow {}
-    if wants_more and opening == F64.max_value() and @limits.max is none { fail Overflow {} }
+    opening = Amount.of(max(@blocks.opening(key), 0.0)) else fail Overflow {}
+    if wants_more and opening == F64.max_value() and @blocks.limits.max is none { fail Overflow {} }
 
-    has_ink = @fit.level(at, @opening(key)) * @fit.keys[at].length >= least_level * @fit.need.length
+    has_ink =
+      @fit.level(at, @blocks.opening(key)) * @fit.keys[at].length >= least_level * @fit.need.length
     openings.push(if has_ink or wants_more { opening } else { none })
   }
 
   openings
 }
 
-fn Search.opening(self, key: Key) -> F64 { key.steps.mul_add(@limits.step else 0.0, key.base) }
-
 // Returns the tie or hold whose release would reduce the error fastest, if any would.
 fn Search.most_helpful_release(self) -> Change? {
-  gains = @fit.gains(@openings())
+  gains = @fit.gains(@blocks.openings())
   var options = List<(Change, Bool, F64)>(), first: Size = 0
-  while first < @keys.size {
-    block = @block_at(first)
+  while first < @blocks.keys.size {
+    block = @blocks.block_at(first)
     for (release, run, way) in @releases(block) {
-      exponent = @keys[@strongest(run)].strength
+      exponent = @blocks.keys[@blocks.strongest(run)].strength
       var gain = 0.0, length = 0.0
       for at in run.first..run.end {
-        weight = 1.0.ldexp(@keys[at].strength - exponent)
+        weight = 1.0.ldexp(@blocks.keys[at].strength - exponent)
         gain += way * weight * gains[at]
         length += weight * @fit.keys[at].length
       }
@@ -138,15 +100,15 @@ fn Search.most_helpful_release(self) -> Change? {
 // it's down. The anchor's side of a tie stays where it is.
 fn Search.releases(self, block: Run) -> List<(Change, Run, F64)> {
   var releases = List<(Change, Run, F64)>()
-  anchor = @anchor(block)
-  if @keys[anchor].hold is some(hold) {
+  anchor = @blocks.anchor(block)
+  if @blocks.keys[anchor].hold is some(hold) {
     for way in [1.0, -1.0] {
       if hold.opens_toward(way) { releases.push((:hold(anchor, none), block, way)) }
     }
   }
 
   for at in block.first + 1..block.end {
-    steps = @keys[at].tie.steps
+    steps = @blocks.keys[at].tie.steps
     releases.push(
       if at <= anchor {
         (:tie(at, :loose), Run { first: block.first, end: at }, steps)
@@ -163,11 +125,11 @@ fn Search.releases(self, block: Run) -> List<(Change, Run, F64)> {
 // some single release would help too. But that may also move a far stronger key, whose rounding
 // hides the gain.
 fn Search.trapped_run(self) -> Run? {
-  gains = @fit.gains(@openings())
-  for first in 0..@keys.size {
+  gains = @fit.gains(@blocks.openings())
+  for first in 0..@blocks.keys.size {
     var gain = Wide(0.0), length = Wide(0.0), hold: Hold? = none
-    for at in first..@block_at(first).end {
-      key = @keys[at]
+    for at in first..@blocks.block_at(first).end {
+      key = @blocks.keys[at]
       gain = gain.plus(Wide(gains[at], key.strength))
       length = length.plus(Wide(@fit.keys[at].length, key.strength))
       hold = hold else key.hold
@@ -175,8 +137,8 @@ fn Search.trapped_run(self) -> Run? {
 
       rate = gain.over(length).to_float()
       way = rate.sign()
-      is_blocked = way * @keys[first].tie.steps > 0.0
-        or (@keys.get(at + 1) is some(next) and way * next.tie.steps < 0.0)
+      is_blocked = way * @blocks.keys[first].tie.steps > 0.0
+        or (@blocks.keys.get(at + 1) is some(next) and way * next.tie.steps < 0.0)
         or (hold is some(held) and not held.opens_toward(way))
       if rate.abs() > least_gain * @fit.need.length and not is_blocked {
         return Run { first, end: at + 1 }
@@ -187,21 +149,10 @@ fn Search.trapped_run(self) -> Run? {
   none
 }
 
-// Makes the run a free block. The rest of its block is held, since the pieces on its two sides may
-// be too alike to be solved for apart.
+// Makes the run a free block, and holds the rest of its block.
 fn Search.cut_out(edit self, run: Run) {
-  block = @block_at(run.first)
   @fit.remove(run.first)
-  for edit key in @keys[run.first..run.end] { key.hold = none }
-  @keys[run.first].tie = :loose
-  if run.end < block.end { @keys[run.end].tie = :loose }
-
-  for rest in [Run { ..block, end: run.first }, Run { ..block, first: run.end }] {
-    if rest.first == rest.end { continue }
-    anchor = @anchor(rest)
-    if @keys[anchor].hold is none { @keys[anchor].hold = :in_place }
-  }
-
+  @blocks.cut_out(run)
   @add_block(run.first)
 }
 
@@ -209,9 +160,9 @@ fn Search.cut_out(edit self, run: Run) {
 // hold, and the blocks that are left are solved for again.
 fn Search.settle(edit self) {
   loop {
-    moves = @fit.best_moves(@openings())
+    moves = @fit.best_moves(@blocks.openings())
     stop = @first_stop(moves)
-    @move(moves, stop?.share else Wide(1.0))
+    @blocks.move(moves, stop?.share else Wide(1.0))
     @apply(stop?.change else return)
   }
 }
@@ -228,13 +179,9 @@ fn Search.first_stop(edit self, moves: [Wide]) -> Stop? {
 
     rivals = stops.count(stop => stop.share.over(first.share).to_float() < 1.0 + close_call)
     if rivals == 1 { return first }
-    @move(moves, first.share.times(Wide(1.0 - close_call)))
-    for run in @fit.free_blocks() { @align(run) }
+    @blocks.move(moves, first.share.times(Wide(1.0 - close_call)))
+    for run in @fit.free_blocks() { @blocks.align(run) }
   }
-}
-
-fn Search.move(edit self, moves: [Wide], share: Wide) {
-  for at, edit key in @keys { key.base += moves[at].times(share).to_float() }
 }
 
 // A limit that's met after a share of the moves.
@@ -242,14 +189,14 @@ data Stop { change: Change, share: Wide }
 
 fn Search.stops(self, moves: [Wide]) -> List<Stop> {
   var stops = List<Stop>()
-  step = @limits.step else 0.0
-  for at, key in @keys {
-    headroom = key.steps.mul_add(-step, @ceiling()) - key.base
-    add_stop(edit stops, :hold(at, :shut), @opening(key), moves[at].negated())
+  step = @blocks.limits.step else 0.0
+  for at, key in @blocks.keys {
+    headroom = key.steps.mul_add(-step, @blocks.ceiling()) - key.base
+    add_stop(edit stops, :hold(at, :shut), @blocks.opening(key), moves[at].negated())
     add_stop(edit stops, :hold(at, :at_max), headroom, moves[at])
-    if at == 0 or key.tie != :loose or @limits.step is none { continue }
+    if at == 0 or key.tie != :loose or @blocks.limits.step is none { continue }
 
-    left = @keys[at - 1]
+    left = @blocks.keys[at - 1]
     (steps, rise) = (key.steps - left.steps, key.base - left.base)
     climb = moves[at].plus(moves[at - 1].negated())
     add_stop(edit stops, :tie(at, :above), (1.0 - steps) * step - rise, climb)
@@ -268,19 +215,17 @@ fn add_stop(edit stops: List<Stop>, change: Change, room: F64, approach: Wide) {
   if share.exponent <= 0 { stops.push(Stop { change, share }) }
 }
 
-fn Search.ceiling(self) -> F64 { @limits.max else F64.max_value() }
-
 fn Search.apply(edit self, change: Change) {
   match change {
     :hold(at, hold) => {
       @fit.remove(at)
-      @keys[at].hold = hold
+      @blocks.apply(change)
       @add_block(at)
     }
     :tie(at, tie) => {
       @fit.remove(at - 1)
       @fit.remove(at)
-      @keys[at].tie = tie
+      @blocks.apply(change)
       if tie == :loose { @add_block(at - 1) }
       @add_block(at)
     }
@@ -289,51 +234,8 @@ fn Search.apply(edit self, change: Change) {
 
 // Lines up the key's block and, if it's free, adds it to the fit.
 fn Search.add_block(edit self, key: Size) {
-  block = @block_at(key)
-  @align(block)
-  anchor = @anchor(block)
-  if @keys[anchor].hold is none { @fit.add(block, strongest: anchor) }
-}
-
-// Gives a block's keys one base, and counts their steps, so that its anchor stays where it is.
-fn Search.align(edit self, block: Run) {
-  anchor = @anchor(block)
-  var base = @keys[anchor].base, steps = @keys[anchor].steps
-  if @keys[anchor].hold is some(hold) and hold != :in_place {
-    base = if hold == :shut { 0.0 } else { @ceiling() }
-    steps = 0.0
-  }
-
-  // The smaller the base, the less of it is lost to rounding.
-  if @limits.step is some(step) and (base / step).abs() < most_steps {
-    whole = (base / step).round()
-    base = whole.mul_add(-step, base)
-    steps += whole
-  }
-
-  steps -= @keys[block.first..=anchor].sum(key => key.tie.steps)
-  for edit key in @keys[block.first..block.end] {
-    steps += key.tie.steps
-    key.base = base
-    key.steps = steps
-  }
-}
-
-// Returns the key that a block's openings are measured from. If none is held, that's the strongest,
-// so that rounding moves the least ink.
-fn Search.anchor(self, block: Run) -> Size {
-  held = @keys[block.first..block.end].find_where(key => key.hold is not none)
-  if held is some(at) { block.first + at } else { @strongest(block) }
-}
-
-fn Search.strongest(self, run: Run) -> Size {
-  at = @keys[run.first..run.end].find_max_by(key => key.strength)
-  run.first + (at else panic("a run has a key"))
-}
-
-fn Search.block_at(self, key: Size) -> Run {
-  var first = key, end = key + 1
-  while @keys[first].tie != :loose { first -= 1 }
-  while end < @keys.size and @keys[end].tie != :loose { end += 1 }
-  Run { first, end }
+  block = @blocks.block_at(key)
+  @blocks.align(block)
+  anchor = @blocks.anchor(block)
+  if @blocks.keys[anchor].hold is none { @fit.add(block, strongest: anchor) }
 }

@@ -1,3 +1,4 @@
+import ./job { Limits }
 import ./plain_limited
 import ./samples { Few, are_within, job_of, small_job, small_limits, squared_error }
 
