@@ -8,23 +8,29 @@ import ./wide { Wide }
 // A float counts this many steps exactly, with room to spare.
 const most_steps = 1e12
 
+pub type Direction = up | down
+
+pub fn Direction.opposite(self) -> Direction {
+  if self is :up { :down } else { :up }
+}
+
 // A block that's held in place is at no limit, and only waits until it has a reason to move.
 pub type Hold = shut | at_max | in_place
 
-// Whether releasing the hold lets its block move up, for a `way` of 1, or down, for -1.
-pub fn Hold.opens_toward(self, way: F64) -> Bool {
+// Whether releasing the hold lets its block move that way.
+pub fn Hold.opens_toward(self, direction: Direction) -> Bool {
   match self {
-    :shut => way > 0.0
-    :at_max => way < 0.0
+    :shut => direction is :up
+    :at_max => direction is :down
     :in_place => true
   }
 }
 
-// How a key stands to its left neighbor, and how many steps above it that is.
-pub table Tie | steps: F64 {
-  loose       | 0.0
-  above       | 1.0
-  below       | -1.0
+// How a key stands to its left neighbor: how many steps above it that is, and which way.
+pub table Tie | steps: F64 | direction: Direction? {
+  loose       | 0.0        | none
+  above       | 1.0        | :up
+  below       | -1.0       | :down
 }
 
 // A key's opening is its block's `base`, plus a whole number of steps. The two are kept apart so
