@@ -1,34 +1,37 @@
 // Finds the keys that a blend of other keys can stand in for. No two of them need be alike: if a
 // key acts like the average of its two neighbors, the split among the three is still arbitrary.
 //
-// A trade opens one key by 1, and moves the others to cancel as much of its ink as they can. Its
-// cost is the root of (what's left on the sheet)² + (damping × the length of all the moves)².
+// A trade opens one key by 1, and moves the others to cancel its ink. As in README.md, its miss is
+// the length of the ink that's left, and the key's part is 1 / the length of all the moves. The
+// best trade for a damping d is the one with the least miss² + (d / part)².
 import math
 import ./linear
 
-// A key is only flagged for a trade in which its own move is at least this share of all the moves.
-// Otherwise the tiny difference between two alike keys, magnified, could stand in for any key.
-const least_share = 0.001
+// The 0.1% in the rule for a blend, which is `is_imitated`. If only the miss counted, the tiny
+// difference between two alike keys, magnified, could stand in for any key.
+const least_part = 0.001
 
-// Returns pairs of a key and one of the keys that stand in for it. Each pattern has a length of 1.
-pub fn links(patterns: [List<F64>], tolerance: F64) -> List<(Size, Size)> {
-  free = best_trades(patterns, damping: tolerance * least_share)
-  damped = best_trades(patterns, damping: tolerance)
+// Returns pairs of a key and one of the keys that stand in for it. Each pattern has a length of 1,
+// and `alike` is --alike as a fraction.
+pub fn links(patterns: [List<F64>], alike: F64) -> List<(Size, Size)> {
+  // A close trade is damped just as the rule is. A gentle one is damped far more, so it accepts a
+  // larger miss for smaller moves.
+  close = best_trades(patterns, damping: alike * least_part)
+  gentle = best_trades(patterns, damping: alike)
 
   var found = List<(Size, Size)>()
   for key in 0..patterns.size {
-    is_cost_within_tolerance = free[key][key] >= least_share * least_share
-    if not is_cost_within_tolerance { continue }
+    if not is_imitated(key, close) { continue }
 
-    // A free trade uses only the closest stand-ins, so an exact twin would hide a near blend. The
-    // damped one shares the moves among them all, and counts too if it's close enough.
-    var trades: List<List<F64>> = [moves_of(key, free)]
-    damped_moves = moves_of(key, damped)
-    if ink_left_by(damped_moves, patterns) <= tolerance { trades.push(damped_moves) }
+    // A close trade uses only the closest stand-ins, so an exact twin would hide a near blend. The
+    // gentle one spreads the moves among them all, and counts too if its miss is small enough.
+    var trades: List<List<F64>> = [moves_of(key, close)]
+    gentle_moves = moves_of(key, gentle)
+    if miss_of(gentle_moves, patterns) <= alike { trades.push(gentle_moves) }
 
     for moves in trades {
-      ranked = rank_others(key, moves, damped_moves)
-      for partner in partners(patterns, key, moves, ranked, max(tolerance, least_share)) {
+      ranked = rank_others(key, moves, gentle_moves)
+      for partner in partners(patterns, key, moves, ranked, max(alike, least_part)) {
         found.push((key, partner))
       }
     }
@@ -37,27 +40,35 @@ pub fn links(patterns: [List<F64>], tolerance: F64) -> List<(Size, Size)> {
   found
 }
 
+// The rule for a blend, from README.md: a key is flagged if some blend has
+//
+//     (miss / alike)² + (least_part / part)² ≤ 1
+//
+// The close trades have a damping of alike × least_part, so each makes the left side as small as it
+// can be. The key's own entry in its trade then comes to least_part² / that left side.
+fn is_imitated(key: Size, close: [List<F64>]) -> Bool { close[key][key] >= least_part * least_part }
+
 // Returns each key's move in the trade that opens `key` by 1.
 fn moves_of(key: Size, trades: [List<F64>]) -> List<F64> {
   trades[key].map(move => move / trades[key][key])
 }
 
-fn ink_left_by(moves: [F64], patterns: [List<F64>]) -> F64 {
+fn miss_of(moves: [F64], patterns: [List<F64>]) -> F64 {
   var ink = List.filled(patterns[0].size, 0.0)
   for key, move in moves { linear.subtract_multiple(edit ink, -move, patterns[key]) }
   linear.length(ink)
 }
 
-// Puts first the keys that move far both in `moves` and in the damped trade. Either alone can have
-// keys that are no part of the blend: a free trade uses distant twins to cancel the noise in the
-// measurements, and a damped one uses neighbors in place of large moves that it can't afford.
-fn rank_others(key: Size, moves: [F64], damped: [F64]) -> List<Size> {
+// Puts first the keys that move far both in `moves` and in the gentle trade. Either alone can have
+// keys that are no part of the blend: a close trade uses distant twins to cancel the noise in the
+// measurements, and a gentle one uses neighbors in place of large moves that it can't afford.
+fn rank_others(key: Size, moves: [F64], gentle: [F64]) -> List<Size> {
   keys: List<Size> = List.filled_by(moves.size, each => each)
   others = keys.filter(other => other != key)
   others.sorted_by(other => {
-    // A damped move can be near 0 by chance, which mustn't bury a key that the blend needs.
+    // A gentle move can be near 0 by chance, which mustn't bury a key that the blend needs.
     move = moves[other].abs()
-    -damped[other].abs().clamp(least_share * move, move)
+    -gentle[other].abs().clamp(least_part * move, move)
   })
 }
 
@@ -81,7 +92,7 @@ fn partners(
   taken
 }
 
-// Row k has each key's move in key k's cheapest trade, times (damping / its cost)².
+// Row k has each key's move in key k's best trade, times d² / (miss² + (d / part)²).
 //
 // That's the matrix d²(PᵀP + d²I)⁻¹, for patterns P and damping d. Forming PᵀP would round a small
 // d² away. So this orthonormalizes the columns of P stacked on dI, by modified Gram-Schmidt, and
