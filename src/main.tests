@@ -40,6 +40,11 @@ const example_press: Str = embed "../examples/press.txt"
 const example_job: Str = embed "../examples/job.txt"
 const readme: Str = embed "../README.md"
 
+test "README.md shows the examples' files as they are" {
+  lines = each(example_press, example_job).lines().map(line => "    {line}\n")
+  expect readme.contains(":\n\n{lines.join("")}\n")
+}
+
 test "the examples print what README.md says they do" with scenarios {
   with_files(example_press, example_job, () => {
     options = each("", "--max 60 --step 50 ", "--click 2 --max 60 --step 50 ")
@@ -47,7 +52,10 @@ test "the examples print what README.md says they do" with scenarios {
     command = "inkkeys {options}examples/press.txt examples/job.txt"
     indented = ran.stdout.lines().map(line => if line.is_empty() { "" } else { "    {line}" })
     expect ran.exit_code == 0 and ran.stderr.is_empty() and ran.stdout.ends_with("\n")
-    expect readme.contains("{command}\n\nThat prints:\n\n{indented.join("\n")}\n\n## ")
+
+    // README.md shows the whole report, and its indented block ends there.
+    (_, after) = readme.cut_text("{command}\n\nThat prints:\n\n{indented.join("\n")}\n\n")
+    expect after is some(rest) and rest.trim_start() == rest
   })
 }
 
