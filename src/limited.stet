@@ -84,7 +84,7 @@ fn Search.settle(edit self) {
 
 fn Search.apply(edit self, change: Change) {
   match change {
-    :hold(at, hold) => {
+    :hold(at, _) => {
       @fit.remove(at)
       @blocks.apply(change)
       @add_block(at)
