@@ -28,7 +28,11 @@ pub fn BigDecimal.to_float(self) -> F64 {
   @nearest_float() else panic("it's no more than an opening or a limit")
 }
 
-fn BigDecimal.nearest_float(self) -> F64? { "{@digits}e{@exponent}".to_float() }
+fn BigDecimal.nearest_float(self) -> F64? {
+  // Most keys of a wide press are shut, so this saves writing each of their openings out.
+  if @digits.is_zero() { return 0.0 }
+  "{@digits}e{@exponent}".to_float()
+}
 
 // Writes it in the form that a float prints in, but with all of its digits.
 pub fn BigDecimal.full_text(self) -> Text {
