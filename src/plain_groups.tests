@@ -42,26 +42,26 @@ fn companions(patterns: [List<Amount>], keys: [Size], key: Size, tolerance: F64)
 
 // Returns the keys of the blend that imitates `key`, which is empty if none does.
 fn blend_for(patterns: [List<Amount>], key: Size, others: [Size], tolerance: F64) -> List<Size> {
-  free = cheapest_trade(patterns, key, others, damping: 0.001 * tolerance)
-  if free.cost > tolerance { return [] }
+  close = cheapest_trade(patterns, key, others, damping: 0.001 * tolerance)
+  if close.cost > tolerance { return [] }
 
-  damped = cheapest_trade(patterns, key, others, damping: tolerance)
+  gentle = cheapest_trade(patterns, key, others, damping: tolerance)
   imitation = Job { coverage: patterns[key], effects: patterns }
-  blend = keys_needed(imitation, others, free, damped, tolerance)
-  if squared_error(imitation, damped.moves).sqrt() > tolerance { return blend }
-  blend + keys_needed(imitation, others, damped, damped, tolerance)
+  blend = keys_needed(imitation, others, close, gentle, tolerance)
+  if squared_error(imitation, gentle.moves).sqrt() > tolerance { return blend }
+  blend + keys_needed(imitation, others, gentle, gentle, tolerance)
 }
 
 fn keys_needed(
   imitation: Job,
   others: [Size],
   trade: Trade,
-  damped: Trade,
+  gentle: Trade,
   tolerance: F64,
 ) -> List<Size> {
   by_move = others
     .sorted_by(at => {
-      max(min(trade.moves[at].abs(), damped.moves[at].abs()), 0.001 * trade.moves[at].abs())
+      max(min(trade.moves[at].abs(), gentle.moves[at].abs()), 0.001 * trade.moves[at].abs())
     })
     .reversed()
   for count in 1..=by_move.size {
