@@ -49,8 +49,6 @@ pub fn sheet_of(job: Job, openings: [Amount]) -> Sheet {
 
   var places = max(places_needed(job.coverage), places_needed(openings))
   for key, effect in job.effects {
-    invariant every amount in job.coverage { fits_in_places(amount, places) }
-    invariant every amount in openings { fits_in_places(amount, places) }
     invariant every done in 0..key {
       every amount in job.effects[done] { fits_in_places(amount, places) }
     }

@@ -150,10 +150,11 @@ pub proof fn saving_is_small(
   claim tolerance_parts * (2 * move * parts * pull - move * move * curvature)
     <= parts * parts * blank
 
-  // Completing the square shows that no move saves more than pull² / curvature.
   saving = 2 * move * parts * pull - move * move * curvature
   rest = move * curvature - parts * pull
   spare = curvature * blank - tolerance_parts * (pull * pull)
+
+  // Completing the square shows that no move saves more than pull² / curvature.
   prove curvature * (parts * parts * blank - tolerance_parts * saving)
     == parts * parts * spare + tolerance_parts * (rest * rest)
   prove parts * parts * spare >= 0 and tolerance_parts * (rest * rest) >= 0

@@ -112,6 +112,7 @@ proof fn key_stays_within(
   if key > 0 and sheet.step is some(step) {
     rise = opening - sheet.openings[key - 1].value()
     if room is some(known) {
+      // The move can widen the gap to the left neighbor in either direction.
       scaling_keeps_order(known.value() + rise, step.value(), parts)
       scaling_keeps_order(known.value() - rise, step.value(), parts)
     }

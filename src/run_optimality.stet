@@ -234,8 +234,6 @@ proof fn move_is_within_room(
   require 0 <= first < end <= sheet.openings.size, meets_a_limit(sheet, first, end, is_up, room)
   require every key in 0..sheet.openings.size { stays_within(sheet, key, first, end, move, parts) }
   claim (if is_up { move } else { -move }) <= parts * room
-
-  prove if end < sheet.openings.size { stays_within(sheet, end, first, end, move, parts) }
 }
 
 proof fn less_curvature_saves_more(
